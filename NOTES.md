@@ -1,0 +1,15 @@
+# Notes
+
+## Open questions
+- **May a destination change source on the tie that it has to itself, when no other tie is free?** SPEC.md says to fail when none is free, but also that a tie is freed when its last destination lets go. Today an off-air destination may, since otherwise a monitor could get stuck on one picture. An on-air destination may not, since that would reassign a tie that feeds the air. It needs a second tie or the override.
+- **Does the on-air mark lock the destination too?** SPEC.md only protects its tie. Today a call that names an on-air destination may route it to another source or release it, with no override.
+- **May an ordinary request take a tie that feeds only other, off-air destinations?** Today it may not, since SPEC.md says to fail when none is free. That takes the override too.
+- **May a route pass through a third frame?** SPEC.md speaks of one tie for a request, so today it may not.
+
+## What must always hold
+1. A tie carries at most one source, so every destination on it sees the picture that it asked for.
+2. A tie is free exactly when it feeds no destination.
+3. A request never gets a fresh tie while one that already carries its source reaches its frame.
+4. Without the override, no tie that feeds an on-air destination is ever reassigned, and nobody's request costs another destination its picture.
+5. With the override, every destination that lost its picture is returned to the caller, and no other is.
+6. A request is refused only when there's no tie for it, or it names something that the pool doesn't have. A refusal changes nothing.
