@@ -7,7 +7,7 @@ pub module
 // A panic here would take the plant's control software down with it.
 must not panic
 
-import idmap { Id, IdMap }
+import idmap { Groups, Id, IdMap }
 
 // Names are labels for people. The pool never compares them.
 pub data Frame { name: Text }
@@ -23,24 +23,45 @@ pub type SourceId = Id<Source>
 pub type DestinationId = Id<Destination>
 pub type TieId = Id<Tie>
 
-// Why a call was refused. A refused call changes nothing.
-pub type Refusal = tie_within_one_frame | unknown_frame
+// How a source gets to a destination, which tells the caller what to switch.
+pub type Route =
+  | local          // They're in one frame, so connect them there.
+  | reused(TieId)  // The tie already carries the source, so connect the destination to it.
+  | fresh(TieId)   // Connect the tie to the source, and the destination to the tie.
 
-Refusal is Shown {
-  fn text(self) -> Text {
-    match self {
-      :tie_within_one_frame => "a tie has to join two different frames"
-      :unknown_frame => "the pool has no such frame"
-    }
+// Returns the tie that the route uses, or none if it's local.
+pub fn Route.tie(self) -> TieId? {
+  match self {
+    :local => none
+    :reused(tie) | :fresh(tie) => tie
   }
 }
 
+// Why a call was refused. A refused call changes nothing.
+pub table Refusal      | message: Str {
+  no_free_tie          | "every tie between the two frames is in use"
+  frames_not_joined    | "no tie runs from the source's frame to the destination's"
+  tie_within_one_frame | "a tie has to join two different frames"
+  unknown_frame        | "the pool has no such frame"
+  unknown_source       | "the pool has no such source"
+  unknown_destination  | "the pool has no such destination"
+}
+
+Refusal is Shown {
+  fn text(self) -> Text { @message }
+}
+
+// A tie's source isn't stored. It's whatever the tie's destinations show, so it can't go stale, and
+// nothing has to remember to free a tie.
 pub type Pool {
   pub readonly frames: IdMap<Frame> = IdMap.new(),
   pub readonly sources: IdMap<Source> = IdMap.new(),
   pub readonly destinations: IdMap<Destination> = IdMap.new(),
   pub readonly ties: IdMap<Tie> = IdMap.new(),
+  pictures: Groups<Source, Destination> = Groups.new(),
+  feeds: Groups<Tie, Destination> = Groups.new(),
 }
+  claim @pictures.joins(@sources, @destinations) and @feeds.joins(@ties, @destinations)
 
 pub fn Pool.new() -> Pool { Pool {} }
 
@@ -63,4 +84,73 @@ pub fn Pool.add_tie(edit self, name: Str, from: FrameId, to: FrameId) -> TieId f
   if not @frames.has(from) or not @frames.has(to) { fail :unknown_frame }
   if from == to { fail :tie_within_one_frame }
   @ties.add(Tie { name, from, to })
+}
+
+// Reading the routes. An id that the pool doesn't have is linked to nothing.
+
+// Returns the source that the destination is routed to, or none if it has no picture.
+pub fn Pool.source_at(self, destination: DestinationId) -> SourceId? {
+  @pictures.owner_of(destination)
+}
+
+// Returns the tie that feeds the destination, or none if its source is local or it has no picture.
+pub fn Pool.tie_feeding(self, destination: DestinationId) -> TieId? { @feeds.owner_of(destination) }
+
+// Returns the destinations that the tie feeds, in no particular order.
+pub fn Pool.destinations_fed_by(self, tie: TieId) -> [DestinationId] { @feeds.members_of(tie) }
+
+// Returns the source that the tie carries, or none if it's free.
+pub fn Pool.source_on(self, tie: TieId) -> SourceId? {
+  @source_at(try @destinations_fed_by(tie).first())
+}
+
+pub fn Pool.is_free(self, tie: TieId) -> Bool {
+  @ties.has(tie) and @destinations_fed_by(tie).is_empty()
+}
+
+// Changing the routes
+
+// Routes the source to the destination, in place of whatever it showed. It reuses a tie that
+// already carries the source to that frame, and otherwise takes a free one. If it fails, the
+// destination keeps its picture.
+pub fn Pool.route(edit self, source: SourceId, destination: DestinationId) -> Route fails Refusal {
+  route = @choose_route(source, destination)
+  @connect(source, destination, route.tie())
+  route
+}
+
+// Takes the destination's picture away. That frees its tie, unless the tie feeds others too.
+pub fn Pool.release(edit self, destination: DestinationId) fails Refusal {
+  if not @destinations.has(destination) { fail :unknown_destination }
+  _ = @pictures.remove_member(destination)
+  _ = @feeds.remove_member(destination)
+}
+
+fn Pool.choose_route(self, source: SourceId, destination: DestinationId) -> Route fails Refusal {
+  from = @sources.get(source)?.frame else fail :unknown_source
+  to = @destinations.get(destination)?.frame else fail :unknown_destination
+  if from == to { return :local }
+
+  ties = @ties_between(from, to)
+  if ties.is_empty() { fail :frames_not_joined }
+  if ties.first_where(tie => @source_on(tie) == source) is some(tie) { return :reused(tie) }
+  if ties.first_where(tie => @is_free(tie)) is some(tie) { return :fresh(tie) }
+  fail :no_free_tie
+}
+
+// Returns the ties that run from one frame to the other, in the order they were added.
+fn Pool.ties_between(self, from: FrameId, to: FrameId) -> List<TieId> {
+  @ties.ids().filter(tie => @ties.at(tie).from == from and @ties.at(tie).to == to)
+}
+
+fn Pool.connect(edit self, source: SourceId, destination: DestinationId, through: TieId?) {
+  proved require @sources.has(source) and @destinations.has(destination)
+  proved require if through is some(tie) { @ties.has(tie) }
+
+  @pictures.put(source, destination)
+  if through is some(tie) {
+    @feeds.put(tie, destination)
+  } else {
+    _ = @feeds.remove_member(destination)
+  }
 }

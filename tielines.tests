@@ -26,3 +26,100 @@ test "equipment has to be in a known frame, and a tie has to join two" {
   expect pool.add_tie("TIE 1", studio, studio) fails :tie_within_one_frame
   expect pool.sources.size() == 0 and pool.destinations.size() == 0 and pool.ties.size() == 0
 }
+
+// A studio with three cameras, whose ties run to a control room with four monitors and a player.
+data Plant {
+  pool: Pool,
+  studio: FrameId,
+  control: FrameId,
+  cameras: List<SourceId>,
+  player: SourceId,
+  monitors: List<DestinationId>,
+  ties: List<TieId>,
+}
+
+fn plant_with_ties(count: Size) -> Plant {
+  var pool = Pool.new()
+  studio = pool.add_frame("Studio")
+  control = pool.add_frame("Control")
+  cameras = List.filled_by(3, n => pool.add_source("CAM {n}", studio))
+  player = pool.add_source("VTR", control)
+  monitors = List.filled_by(4, n => pool.add_destination("MON {n}", control))
+  ties = List.filled_by(count, n => pool.add_tie("TIE {n}", studio, control))
+  Plant { pool, studio, control, cameras, player, monitors, ties }
+}
+
+test "a source in the destination's own frame needs no tie" {
+  var Plant { pool, player, monitors, .. } = plant_with_ties(0)
+  expect pool.route(player, monitors[0]) == :local
+  expect pool.source_at(monitors[0]) == player and pool.tie_feeding(monitors[0]) is none
+}
+
+test "a tie that carries the source is reused, even if an earlier one is free" {
+  var Plant { pool, cameras, monitors, ties, .. } = plant_with_ties(2)
+  expect pool.route(cameras[0], monitors[0]) == :fresh(ties[0])
+  expect pool.route(cameras[1], monitors[1]) == :fresh(ties[1])
+  pool.release(monitors[0])
+
+  expect pool.route(cameras[1], monitors[2]) == :reused(ties[1])
+  expect pool.destinations_fed_by(ties[1]) == [monitors[1], monitors[2]]
+  expect pool.is_free(ties[0])
+}
+
+test "a tie is freed when its last destination lets go, however often each one asked" {
+  var Plant { pool, cameras, monitors, ties, .. } = plant_with_ties(1)
+  for n in [0, 1, 1] { _ = pool.route(cameras[0], monitors[n]) }
+
+  pool.release(monitors[0])
+  pool.release(monitors[0])
+  expect pool.source_on(ties[0]) == cameras[0] and not pool.is_free(ties[0])
+
+  pool.release(monitors[1])
+  expect pool.source_on(ties[0]) is none and pool.is_free(ties[0])
+  expect pool.source_at(monitors[1]) is none
+}
+
+test "a destination that changes source lets go of its old tie" {
+  var Plant { pool, cameras, player, monitors, ties, .. } = plant_with_ties(2)
+  _ = pool.route(cameras[0], monitors[0])
+
+  expect pool.route(cameras[1], monitors[0]) == :fresh(ties[1])
+  expect pool.is_free(ties[0])
+  expect pool.route(player, monitors[0]) == :local
+  expect pool.is_free(ties[1])
+}
+
+test "with no free tie a request fails, and the destination keeps its picture" {
+  var Plant { pool, cameras, monitors, ties, .. } = plant_with_ties(1)
+  for n in [0, 1] { _ = pool.route(cameras[0], monitors[n]) }
+
+  expect pool.route(cameras[1], monitors[0]) fails :no_free_tie
+  expect pool.source_at(monitors[0]) == cameras[0] and pool.tie_feeding(monitors[0]) == ties[0]
+}
+
+test "a tie runs one way, and serves only the frame that it reaches" {
+  var Plant { pool, studio, cameras, player, monitors, .. } = plant_with_ties(2)
+  floor_monitor = pool.add_destination("FLOOR", studio)
+  expect pool.route(player, floor_monitor) fails :frames_not_joined
+
+  edit_suite = pool.add_frame("Edit")
+  recorder = pool.add_destination("REC", edit_suite)
+  _ = pool.route(cameras[0], monitors[0])
+  expect pool.route(cameras[0], recorder) fails :frames_not_joined
+
+  tie = pool.add_tie("TIE E", studio, edit_suite)
+  expect pool.route(cameras[0], recorder) == :fresh(tie)
+}
+
+test "an unknown id is refused, and is linked to nothing" {
+  var Plant { pool, cameras, monitors, .. } = plant_with_ties(1)
+  expect pool.route(unknown(), monitors[0]) fails :unknown_source
+  expect pool.route(cameras[0], unknown()) fails :unknown_destination
+  expect pool.release(unknown()) fails :unknown_destination
+
+  expect pool.source_at(unknown()) is none and pool.tie_feeding(unknown()) is none
+  expect pool.source_on(unknown()) is none and pool.destinations_fed_by(unknown()).is_empty()
+  expect not pool.is_free(unknown())
+}
+
+expect "{Refusal.no_free_tie}" == "every tie between the two frames is in use"
