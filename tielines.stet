@@ -12,7 +12,7 @@ import idmap { Groups, Id, IdMap }
 // Names are labels for people. The pool never compares them.
 pub data Frame { name: Text }
 pub data Source { name: Text, frame: FrameId }
-pub data Destination { name: Text, frame: FrameId }
+pub data Destination { name: Text, frame: FrameId, is_on_air: Bool = false }
 
 // A tie runs one way, from an output of one frame to an input of another.
 pub data Tie { name: Text, from: FrameId, to: FrameId }
@@ -108,11 +108,22 @@ pub fn Pool.is_free(self, tie: TieId) -> Bool {
   @ties.has(tie) and @destinations_fed_by(tie).is_empty()
 }
 
+pub fn Pool.is_on_air(self, destination: DestinationId) -> Bool {
+  @destinations.get(destination) is some(found) and found.is_on_air
+}
+
 // Changing the routes
 
+// Marks the destination as on air or off air. The mark stays through any change of route.
+pub fn Pool.set_on_air(edit self, destination: DestinationId, is_on_air: Bool) fails Refusal {
+  if not @destinations.has(destination) { fail :unknown_destination }
+  @destinations.at(destination).is_on_air = is_on_air
+}
+
 // Routes the source to the destination, in place of whatever it showed. It reuses a tie that
-// already carries the source to that frame, and otherwise takes a free one. If it fails, the
-// destination keeps its picture.
+// already carries the source to that frame, and otherwise takes a free one. If none is free, an
+// off-air destination switches the tie that it has to itself. If it fails, the destination keeps
+// its picture.
 pub fn Pool.route(edit self, source: SourceId, destination: DestinationId) -> Route fails Refusal {
   route = @choose_route(source, destination)
   @connect(source, destination, route.tie())
@@ -135,7 +146,16 @@ fn Pool.choose_route(self, source: SourceId, destination: DestinationId) -> Rout
   if ties.is_empty() { fail :frames_not_joined }
   if ties.first_where(tie => @source_on(tie) == source) is some(tie) { return :reused(tie) }
   if ties.first_where(tie => @is_free(tie)) is some(tie) { return :fresh(tie) }
+  if @switchable_tie(destination) is some(tie) and ties.has(tie) { return :fresh(tie) }
   fail :no_free_tie
+}
+
+// Returns the destination's tie if switching it would disturb neither another destination nor the
+// air.
+fn Pool.switchable_tie(self, destination: DestinationId) -> TieId? {
+  tie = try @tie_feeding(destination)
+  is_alone = @destinations_fed_by(tie).all(fed => fed == destination)
+  if is_alone and not @is_on_air(destination) { tie } else { none }
 }
 
 // Returns the ties that run from one frame to the other, in the order they were added.

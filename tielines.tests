@@ -97,6 +97,41 @@ test "with no free tie a request fails, and the destination keeps its picture" {
   expect pool.source_at(monitors[0]) == cameras[0] and pool.tie_feeding(monitors[0]) == ties[0]
 }
 
+test "with no free tie, a destination switches the tie that it has to itself only while off air" {
+  var Plant { pool, cameras, monitors, ties, .. } = plant_with_ties(1)
+  _ = pool.route(cameras[0], monitors[0])
+
+  pool.set_on_air(monitors[0], true)
+  expect pool.route(cameras[1], monitors[0]) fails :no_free_tie
+  expect pool.source_on(ties[0]) == cameras[0]
+
+  pool.set_on_air(monitors[0], false)
+  expect pool.route(cameras[1], monitors[0]) == :fresh(ties[0])
+  expect pool.source_on(ties[0]) == cameras[1]
+}
+
+test "a destination can't switch its own tie to a source in a third frame" {
+  var Plant { pool, control, cameras, monitors, .. } = plant_with_ties(1)
+  truck = pool.add_frame("Truck")
+  near = pool.add_source("OB 1", truck)
+  far = pool.add_source("OB 2", truck)
+  _ = pool.add_tie("TIE T", truck, control)
+  _ = pool.route(cameras[0], monitors[0])
+  _ = pool.route(near, monitors[1])
+
+  expect pool.route(far, monitors[0]) fails :no_free_tie
+}
+
+test "an on-air destination may change source by a free tie, or let go, and keeps its mark" {
+  var Plant { pool, cameras, monitors, ties, .. } = plant_with_ties(2)
+  pool.set_on_air(monitors[0], true)
+  _ = pool.route(cameras[0], monitors[0])
+
+  expect pool.route(cameras[1], monitors[0]) == :fresh(ties[1])
+  pool.release(monitors[0])
+  expect pool.is_on_air(monitors[0]) and ties.all(tie => pool.is_free(tie))
+}
+
 test "a tie runs one way, and serves only the frame that it reaches" {
   var Plant { pool, studio, cameras, player, monitors, .. } = plant_with_ties(2)
   floor_monitor = pool.add_destination("FLOOR", studio)
@@ -116,10 +151,11 @@ test "an unknown id is refused, and is linked to nothing" {
   expect pool.route(unknown(), monitors[0]) fails :unknown_source
   expect pool.route(cameras[0], unknown()) fails :unknown_destination
   expect pool.release(unknown()) fails :unknown_destination
+  expect pool.set_on_air(unknown(), true) fails :unknown_destination
 
   expect pool.source_at(unknown()) is none and pool.tie_feeding(unknown()) is none
   expect pool.source_on(unknown()) is none and pool.destinations_fed_by(unknown()).is_empty()
-  expect not pool.is_free(unknown())
+  expect not pool.is_free(unknown()) and not pool.is_on_air(unknown())
 }
 
 expect "{Refusal.no_free_tie}" == "every tie between the two frames is in use"
