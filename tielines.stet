@@ -37,10 +37,14 @@ pub fn Route.tie(self) -> TieId? {
   }
 }
 
+// What the override did. The destinations in `lost` have no picture until they're routed again.
+pub data Seizure { route: Route, lost: List<DestinationId> }
+
 // Why a call was refused. A refused call changes nothing.
 pub table Refusal      | message: Str {
   no_free_tie          | "every tie between the two frames is in use"
   frames_not_joined    | "no tie runs from the source's frame to the destination's"
+  unsuitable_tie       | "that tie doesn't run from the source's frame to the destination's"
   tie_within_one_frame | "a tie has to join two different frames"
   unknown_frame        | "the pool has no such frame"
   unknown_source       | "the pool has no such source"
@@ -125,7 +129,10 @@ pub fn Pool.set_on_air(edit self, destination: DestinationId, is_on_air: Bool) f
 // off-air destination switches the tie that it has to itself. If it fails, the destination keeps
 // its picture.
 pub fn Pool.route(edit self, source: SourceId, destination: DestinationId) -> Route fails Refusal {
-  route = @choose_route(source, destination)
+  route = @harmless_route(source, destination) else {
+    fail if @ties_for(source, destination).is_empty() { :frames_not_joined } else { :no_free_tie }
+  }
+
   @connect(source, destination, route.tie())
   route
 }
@@ -133,35 +140,83 @@ pub fn Pool.route(edit self, source: SourceId, destination: DestinationId) -> Ro
 // Takes the destination's picture away. That frees its tie, unless the tie feeds others too.
 pub fn Pool.release(edit self, destination: DestinationId) fails Refusal {
   if not @destinations.has(destination) { fail :unknown_destination }
-  _ = @pictures.remove_member(destination)
-  _ = @feeds.remove_member(destination)
+  @disconnect(destination)
 }
 
-fn Pool.choose_route(self, source: SourceId, destination: DestinationId) -> Route fails Refusal {
+// The emergency override. It does what `route` would, but where that finds no free tie, it takes
+// one that's in use, even if it feeds the air. That's `sacrifice` if the caller names one, and
+// otherwise the tie that blacks out the fewest on-air destinations, and then the fewest in all.
+pub restricted fn Pool.seize(
+  edit self,
+  source: SourceId,
+  destination: DestinationId,
+  sacrifice: TieId? = none,
+) -> Seizure fails Refusal {
+  weakens "A destination that's on air may lose its picture."
+
+  harmless = @harmless_route(source, destination)
+  ties = @ties_for(source, destination)
+  if sacrifice is some(named) and not ties.has(named) { fail :unsuitable_tie }
+  if harmless is some(route) {
+    @connect(source, destination, route.tie())
+    return Seizure { route, lost: [] }
+  }
+
+  tie = sacrifice else ties.min_by(tie => @harm(tie, destination)) else fail :frames_not_joined
+  lost = @others_fed_by(tie, destination)
+  for other in lost { @disconnect(other) }
+  @connect(source, destination, tie)
+  Seizure { route: :fresh(tie), lost }
+}
+
+// Choosing a tie
+
+// Returns the ties that could take the source to the destination, whether or not they're in use, in
+// the order they were added.
+pub fn Pool.ties_for(self, source: SourceId, destination: DestinationId) -> List<TieId>
+    fails Refusal {
+  (from, to) = @frames_of(source, destination)
+  @ties.ids().filter(tie => @ties.at(tie).from == from and @ties.at(tie).to == to)
+}
+
+fn Pool.frames_of(self, source: SourceId, destination: DestinationId) -> (FrameId, FrameId)
+    fails Refusal {
   from = @sources.get(source)?.frame else fail :unknown_source
   to = @destinations.get(destination)?.frame else fail :unknown_destination
+  (from, to)
+}
+
+// Returns a route that needs no override, or none if there's no tie for one.
+fn Pool.harmless_route(self, source: SourceId, destination: DestinationId) -> Route? fails Refusal {
+  (from, to) = @frames_of(source, destination)
   if from == to { return :local }
 
-  ties = @ties_between(from, to)
-  if ties.is_empty() { fail :frames_not_joined }
+  ties = @ties_for(source, destination)
   if ties.first_where(tie => @source_on(tie) == source) is some(tie) { return :reused(tie) }
   if ties.first_where(tie => @is_free(tie)) is some(tie) { return :fresh(tie) }
   if @switchable_tie(destination) is some(tie) and ties.has(tie) { return :fresh(tie) }
-  fail :no_free_tie
+  none
 }
 
 // Returns the destination's tie if switching it would disturb neither another destination nor the
 // air.
 fn Pool.switchable_tie(self, destination: DestinationId) -> TieId? {
   tie = try @tie_feeding(destination)
-  is_alone = @destinations_fed_by(tie).all(fed => fed == destination)
+  is_alone = @others_fed_by(tie, destination).is_empty()
   if is_alone and not @is_on_air(destination) { tie } else { none }
 }
 
-// Returns the ties that run from one frame to the other, in the order they were added.
-fn Pool.ties_between(self, from: FrameId, to: FrameId) -> List<TieId> {
-  @ties.ids().filter(tie => @ties.at(tie).from == from and @ties.at(tie).to == to)
+// Counts the on-air destinations that seizing the tie would black out, and then all of them.
+fn Pool.harm(self, tie: TieId, destination: DestinationId) -> (Int, Int) {
+  others = @others_fed_by(tie, destination)
+  (others.count(other => @is_on_air(other)), others.size)
 }
+
+fn Pool.others_fed_by(self, tie: TieId, destination: DestinationId) -> List<DestinationId> {
+  @destinations_fed_by(tie).filter(fed => fed != destination)
+}
+
+// Keeping the links
 
 fn Pool.connect(edit self, source: SourceId, destination: DestinationId, through: TieId?) {
   proved require @sources.has(source) and @destinations.has(destination)
@@ -173,4 +228,9 @@ fn Pool.connect(edit self, source: SourceId, destination: DestinationId, through
   } else {
     _ = @feeds.remove_member(destination)
   }
+}
+
+fn Pool.disconnect(edit self, destination: DestinationId) {
+  _ = @pictures.remove_member(destination)
+  _ = @feeds.remove_member(destination)
 }
