@@ -67,6 +67,33 @@ pub type Pool {
 }
   claim @pictures.joins(@sources, @destinations) and @feeds.joins(@ties, @destinations)
 
+  // Every picture has a path, by a tie between the right frames or else within one frame.
+  claim every destination: DestinationId {
+    if @pictures.owner_of(destination) is some(source) {
+      @is_path(source, destination, @feeds.owner_of(destination))
+    } else {
+      @feeds.owner_of(destination) is none
+    }
+  }
+
+  // A tie carries at most one source.
+  claim every a: DestinationId {
+    every b: DestinationId {
+      if @feeds.owner_of(a) is some(tie) and @feeds.owner_of(b) == tie {
+        @pictures.owner_of(a) == @pictures.owner_of(b)
+      }
+    }
+  }
+
+  // No source takes up two ties into one frame.
+  claim every a: DestinationId {
+    every b: DestinationId {
+      if @pictures.owner_of(a) == @pictures.owner_of(b) and @frame_at(a) == @frame_at(b) {
+        @feeds.owner_of(a) == @feeds.owner_of(b)
+      }
+    }
+  }
+
 pub fn Pool.new() -> Pool { Pool {} }
 
 // Describing the plant
@@ -105,10 +132,18 @@ pub fn Pool.destinations_fed_by(self, tie: TieId) -> [DestinationId] { @feeds.me
 
 // Returns the source that the tie carries, or none if it's free.
 pub fn Pool.source_on(self, tie: TieId) -> SourceId? {
+  claim every destination: DestinationId {
+    if @tie_feeding(destination) == tie { result is not none and result == @source_at(destination) }
+  }
+
+  claim (result is none) == @feeds_nothing(tie)
+
   @source_at(try @destinations_fed_by(tie).first())
 }
 
 pub fn Pool.is_free(self, tie: TieId) -> Bool {
+  claim result == (@ties.has(tie) and @feeds_nothing(tie))
+
   @ties.has(tie) and @destinations_fed_by(tie).is_empty()
 }
 
@@ -140,7 +175,7 @@ pub fn Pool.route(edit self, source: SourceId, destination: DestinationId) -> Ro
 // Takes the destination's picture away. That frees its tie, unless the tie feeds others too.
 pub fn Pool.release(edit self, destination: DestinationId) fails Refusal {
   if not @destinations.has(destination) { fail :unknown_destination }
-  @disconnect(destination)
+  @disconnect([destination])
 }
 
 // The emergency override. It does what `route` would, but where that finds no free tie, it takes
@@ -164,7 +199,7 @@ pub restricted fn Pool.seize(
 
   tie = sacrifice else ties.min_by(tie => @harm(tie, destination)) else fail :frames_not_joined
   lost = @others_fed_by(tie, destination)
-  for other in lost { @disconnect(other) }
+  @disconnect(lost)
   @connect(source, destination, tie)
   Seizure { route: :fresh(tie), lost }
 }
@@ -219,8 +254,15 @@ fn Pool.others_fed_by(self, tie: TieId, destination: DestinationId) -> List<Dest
 // Keeping the links
 
 fn Pool.connect(edit self, source: SourceId, destination: DestinationId, through: TieId?) {
-  proved require @sources.has(source) and @destinations.has(destination)
-  proved require if through is some(tie) { @ties.has(tie) }
+  proved require @is_path(source, destination, through)
+
+  // Whoever else is on the tie shows this source, and whoever shows it in this frame is on the tie.
+  proved require every other: DestinationId {
+    if other != destination and through is some(tie) {
+      (@tie_feeding(other) == tie)
+        == (@source_at(other) == source and @frame_at(other) == @frame_at(destination))
+    }
+  }
 
   @pictures.put(source, destination)
   if through is some(tie) {
@@ -230,7 +272,65 @@ fn Pool.connect(edit self, source: SourceId, destination: DestinationId, through
   }
 }
 
-fn Pool.disconnect(edit self, destination: DestinationId) {
-  _ = @pictures.remove_member(destination)
-  _ = @feeds.remove_member(destination)
+fn Pool.disconnect(edit self, destinations: [DestinationId]) {
+  claim @has_blacked_out(destinations, old self)
+
+  for at, destination in destinations {
+    invariant @has_blacked_out(destinations[..at], old self)
+
+    _ = @pictures.remove_member(destination)
+    _ = @feeds.remove_member(destination)
+  }
+}
+
+// Terms for the claims
+
+spec fn Pool.frame_at(self, destination: DestinationId) -> FrameId? {
+  @destinations.get(destination)?.frame
+}
+
+// True if the tie runs from the source's frame to the destination's, or with no tie, if those are
+// the same frame.
+pub spec fn Pool.is_path(
+  self,
+  source: SourceId,
+  destination: DestinationId,
+  through: TieId?,
+) -> Bool {
+  from = @sources.get(source) else return false
+  to = @destinations.get(destination) else return false
+  tie = through else return from.frame == to.frame
+  @ties.get(tie) is some(ends)
+    and ends.from == from.frame
+    and ends.to == to.frame
+    and ends.from != ends.to
+}
+
+pub spec fn Pool.feeds_nothing(self, tie: TieId) -> Bool {
+  every destination: DestinationId { @tie_feeding(destination) != tie }
+}
+
+// True if the equipment and the on-air marks are as they were.
+pub spec fn Pool.has_plant_of(self, before: Pool) -> Bool {
+  identical(@frames, before.frames)
+    and identical(@sources, before.sources)
+    and identical(@destinations, before.destinations)
+    and identical(@ties, before.ties)
+}
+
+pub spec fn Pool.is_dark(self, destination: DestinationId) -> Bool {
+  @source_at(destination) is none and @tie_feeding(destination) is none
+}
+
+// True if the destination shows the source that it did before, by the same tie.
+pub spec fn Pool.is_undisturbed(self, destination: DestinationId, before: Pool) -> Bool {
+  @source_at(destination) == before.source_at(destination)
+    and @tie_feeding(destination) == before.tie_feeding(destination)
+}
+
+// True if these destinations are dark, and nothing else has changed.
+pub spec fn Pool.has_blacked_out(self, dark: [DestinationId], before: Pool) -> Bool {
+  @has_plant_of(before) and every destination: DestinationId {
+    if dark.has(destination) { @is_dark(destination) } else { @is_undisturbed(destination, before) }
+  }
 }
