@@ -66,6 +66,9 @@ pub type Pool {
   feeds: Groups<Tie, Destination> = Groups.new(),
 }
   claim @pictures.joins(@sources, @destinations) and @feeds.joins(@ties, @destinations)
+  claim every tie: TieId {
+    if @ties.get(tie) is some(ends) { ends.from != ends.to }
+  }
 
   // Every picture has a path, by a tie between the right frames or else within one frame.
   claim every destination: DestinationId {
@@ -91,6 +94,26 @@ pub type Pool {
       if @pictures.owner_of(a) == @pictures.owner_of(b) and @frame_at(a) == @frame_at(b) {
         @feeds.owner_of(a) == @feeds.owner_of(b)
       }
+    }
+  }
+
+  // Only the override reassigns a tie that feeds the air. Any other call leaves its source on it,
+  // or frees it because the destination itself has let go.
+  claim every pub method except [seize] {
+    every destination: DestinationId {
+      if (old self).is_on_air(destination) and (old self).tie_feeding(destination) is some(tie) {
+        @feeds_nothing(tie) or @source_on(tie) == (old self).source_on(tie)
+      }
+    }
+  }
+
+  claim every pub method except [route, release, seize] {
+    every destination: DestinationId { @is_undisturbed(destination, old self) }
+  }
+
+  claim every pub method except [set_on_air] {
+    every destination: DestinationId {
+      @is_on_air(destination) == (old self).is_on_air(destination)
     }
   }
 
@@ -155,6 +178,12 @@ pub fn Pool.is_on_air(self, destination: DestinationId) -> Bool {
 
 // Marks the destination as on air or off air. The mark stays through any change of route.
 pub fn Pool.set_on_air(edit self, destination: DestinationId, is_on_air: Bool) fails Refusal {
+  claim succeeds == (old @destinations).has(destination)
+  claim if succeeds { @is_on_air(destination) == is_on_air } else { identical(self, old self) }
+  claim every other: DestinationId {
+    other == destination or @is_on_air(other) == (old self).is_on_air(other)
+  }
+
   if not @destinations.has(destination) { fail :unknown_destination }
   @destinations.at(destination).is_on_air = is_on_air
 }
@@ -164,6 +193,13 @@ pub fn Pool.set_on_air(edit self, destination: DestinationId, is_on_air: Bool) f
 // off-air destination switches the tie that it has to itself. If it fails, the destination keeps
 // its picture.
 pub fn Pool.route(edit self, source: SourceId, destination: DestinationId) -> Route fails Refusal {
+  claim succeeds == (old self).can_route(source, destination)
+  claim if fails { identical(self, old self) }
+  claim if succeeds { @has_routed(source, destination, result, old self) }
+
+  // Nobody else's picture is touched.
+  claim every other: DestinationId { other == destination or @is_undisturbed(other, old self) }
+
   route = @harmless_route(source, destination) else {
     fail if @ties_for(source, destination).is_empty() { :frames_not_joined } else { :no_free_tie }
   }
@@ -174,6 +210,9 @@ pub fn Pool.route(edit self, source: SourceId, destination: DestinationId) -> Ro
 
 // Takes the destination's picture away. That frees its tie, unless the tie feeds others too.
 pub fn Pool.release(edit self, destination: DestinationId) fails Refusal {
+  claim succeeds == (old @destinations).has(destination)
+  claim if succeeds { @has_blacked_out([destination], old self) } else { identical(self, old self) }
+
   if not @destinations.has(destination) { fail :unknown_destination }
   @disconnect([destination])
 }
@@ -210,6 +249,11 @@ pub restricted fn Pool.seize(
 // the order they were added.
 pub fn Pool.ties_for(self, source: SourceId, destination: DestinationId) -> List<TieId>
     fails Refusal {
+  claim succeeds == (@sources.has(source) and @destinations.has(destination))
+  claim if succeeds {
+    every tie: TieId { result.has(tie) == @is_path(source, destination, tie) }
+  }
+
   (from, to) = @frames_of(source, destination)
   @ties.ids().filter(tie => @ties.at(tie).from == from and @ties.at(tie).to == to)
 }
@@ -300,10 +344,7 @@ pub spec fn Pool.is_path(
   from = @sources.get(source) else return false
   to = @destinations.get(destination) else return false
   tie = through else return from.frame == to.frame
-  @ties.get(tie) is some(ends)
-    and ends.from == from.frame
-    and ends.to == to.frame
-    and ends.from != ends.to
+  @ties.get(tie) is some(ends) and ends.from == from.frame and ends.to == to.frame
 }
 
 pub spec fn Pool.feeds_nothing(self, tie: TieId) -> Bool {
@@ -332,5 +373,36 @@ pub spec fn Pool.is_undisturbed(self, destination: DestinationId, before: Pool) 
 pub spec fn Pool.has_blacked_out(self, dark: [DestinationId], before: Pool) -> Bool {
   @has_plant_of(before) and every destination: DestinationId {
     if dark.has(destination) { @is_dark(destination) } else { @is_undisturbed(destination, before) }
+  }
+}
+
+// True if the request can be met without the override.
+pub spec fn Pool.can_route(self, source: SourceId, destination: DestinationId) -> Bool {
+  @is_path(source, destination, none) or any tie: TieId {
+    @is_path(source, destination, tie)
+      and (@source_on(tie) == source
+        or @feeds_nothing(tie)
+        or (@feeds_only(tie, destination) and not @is_on_air(destination)))
+  }
+}
+
+pub spec fn Pool.feeds_only(self, tie: TieId, destination: DestinationId) -> Bool {
+  every fed: DestinationId { (@tie_feeding(fed) == tie) == (fed == destination) }
+}
+
+// True if the destination now shows the source by this route, and the route is what it says it is.
+pub spec fn Pool.has_routed(
+  self,
+  source: SourceId,
+  destination: DestinationId,
+  route: Route,
+  before: Pool,
+) -> Bool {
+  @has_plant_of(before) and @source_at(destination) == source and match route {
+    :local => @tie_feeding(destination) is none
+    :reused(tie) => @tie_feeding(destination) == tie and before.source_on(tie) == source
+    :fresh(tie) => @tie_feeding(destination) == tie and every other: TieId {
+      if before.is_path(source, destination, other) { before.source_on(other) != source }
+    }
   }
 }
