@@ -228,6 +228,44 @@ pub restricted fn Pool.seize(
 ) -> Seizure fails Refusal {
   weakens "A destination that's on air may lose its picture."
 
+  // It works whenever there's a path, however busy the ties are.
+  claim succeeds
+    == if sacrifice is some(named) {
+      (old self).is_path(source, destination, named)
+    } else {
+      (old self).is_path(source, destination, none)
+        or any tie: TieId { (old self).is_path(source, destination, tie) }
+    }
+
+  claim if fails { identical(self, old self) }
+  claim if succeeds { @has_routed(source, destination, result.route, old self) }
+
+  // The caller hears of exactly those who lost a picture, and nobody else is touched.
+  claim if succeeds {
+    every other: DestinationId {
+      result.lost.has(other) == ((old self).source_at(other) is not none and @is_dark(other))
+        and (result.lost.has(other) or other == destination or @is_undisturbed(other, old self))
+    }
+  }
+
+  // Nobody loses a picture for nothing, or unless they were on the tie that was taken.
+  claim if succeeds and (old self).can_route(source, destination) { result.lost.is_empty() }
+  claim if succeeds {
+    every lost in result.lost {
+      (old self).tie_feeding(lost) == @tie_feeding(destination)
+        and (sacrifice is none or sacrifice == @tie_feeding(destination))
+    }
+  }
+
+  // Left to choose, it spares the air if any tie allows that.
+  claim if succeeds and sacrifice is none {
+    every tie: TieId {
+      if (old self).is_path(source, destination, tie) and (old self).spares_air(tie, destination) {
+        every lost in result.lost { not (old self).is_on_air(lost) }
+      }
+    }
+  }
+
   harmless = @harmless_route(source, destination)
   ties = @ties_for(source, destination)
   if sacrifice is some(named) and not ties.has(named) { fail :unsuitable_tie }
@@ -236,7 +274,7 @@ pub restricted fn Pool.seize(
     return Seizure { route, lost: [] }
   }
 
-  tie = sacrifice else ties.min_by(tie => @harm(tie, destination)) else fail :frames_not_joined
+  tie = sacrifice else @least_harmful(ties, destination) else fail :frames_not_joined
   lost = @others_fed_by(tie, destination)
   @disconnect(lost)
   @connect(source, destination, tie)
@@ -267,6 +305,8 @@ fn Pool.frames_of(self, source: SourceId, destination: DestinationId) -> (FrameI
 
 // Returns a route that needs no override, or none if there's no tie for one.
 fn Pool.harmless_route(self, source: SourceId, destination: DestinationId) -> Route? fails Refusal {
+  claim if succeeds { (result is not none) == @can_route(source, destination) }
+
   (from, to) = @frames_of(source, destination)
   if from == to { return :local }
 
@@ -285,8 +325,21 @@ fn Pool.switchable_tie(self, destination: DestinationId) -> TieId? {
   if is_alone and not @is_on_air(destination) { tie } else { none }
 }
 
+fn Pool.least_harmful(self, ties: [TieId], destination: DestinationId) -> TieId? {
+  claim (result is none) == ties.is_empty()
+  claim if result is some(chosen) {
+    ties.has(chosen) and every tie in ties {
+      if @spares_air(tie, destination) { @spares_air(chosen, destination) }
+    }
+  }
+
+  ties.min_by(tie => @harm(tie, destination))
+}
+
 // Counts the on-air destinations that seizing the tie would black out, and then all of them.
 fn Pool.harm(self, tie: TieId, destination: DestinationId) -> (Int, Int) {
+  claim result.0 >= 0 and (result.0 == 0) == @spares_air(tie, destination)
+
   others = @others_fed_by(tie, destination)
   (others.count(other => @is_on_air(other)), others.size)
 }
@@ -307,6 +360,10 @@ fn Pool.connect(edit self, source: SourceId, destination: DestinationId, through
         == (@source_at(other) == source and @frame_at(other) == @frame_at(destination))
     }
   }
+
+  claim @has_plant_of(old self)
+  claim @source_at(destination) == source and @tie_feeding(destination) == through
+  claim every other: DestinationId { other == destination or @is_undisturbed(other, old self) }
 
   @pictures.put(source, destination)
   if through is some(tie) {
@@ -388,6 +445,13 @@ pub spec fn Pool.can_route(self, source: SourceId, destination: DestinationId) -
 
 pub spec fn Pool.feeds_only(self, tie: TieId, destination: DestinationId) -> Bool {
   every fed: DestinationId { (@tie_feeding(fed) == tie) == (fed == destination) }
+}
+
+// True if the tie feeds no on-air destination, other than the one that's asking.
+pub spec fn Pool.spares_air(self, tie: TieId, asking: DestinationId) -> Bool {
+  every fed: DestinationId {
+    if @tie_feeding(fed) == tie and @is_on_air(fed) { fed == asking }
+  }
 }
 
 // True if the destination now shows the source by this route, and the route is what it says it is.
