@@ -151,7 +151,11 @@ pub fn Pool.source_at(self, destination: DestinationId) -> SourceId? {
 pub fn Pool.tie_feeding(self, destination: DestinationId) -> TieId? { @feeds.owner_of(destination) }
 
 // Returns the destinations that the tie feeds, in no particular order.
-pub fn Pool.destinations_fed_by(self, tie: TieId) -> [DestinationId] { @feeds.members_of(tie) }
+pub fn Pool.destinations_fed_by(self, tie: TieId) -> [DestinationId] {
+  claim every fed: DestinationId { result.has(fed) == (@tie_feeding(fed) == tie) }
+
+  @feeds.members_of(tie)
+}
 
 // Returns the source that the tie carries, or none if it's free.
 pub fn Pool.source_on(self, tie: TieId) -> SourceId? {
