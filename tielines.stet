@@ -255,10 +255,11 @@ pub restricted fn Pool.seize(
   // Nobody loses a picture for nothing, or unless they were on the tie that was taken.
   claim if succeeds and (old self).can_route(source, destination) { result.lost.is_empty() }
   claim if succeeds {
-    every lost in result.lost {
-      (old self).tie_feeding(lost) == @tie_feeding(destination)
-        and (sacrifice is none or sacrifice == @tie_feeding(destination))
-    }
+    every lost in result.lost { (old self).tie_feeding(lost) == @tie_feeding(destination) }
+  }
+
+  claim if succeeds and sacrifice is some(named) and not (old self).can_route(source, destination) {
+    @tie_feeding(destination) == named
   }
 
   // Left to choose, it spares the air if any tie allows that.
