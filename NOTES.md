@@ -12,4 +12,15 @@
 3. A request never gets a fresh tie while one that already carries its source reaches its frame.
 4. Without the override, no tie that feeds an on-air destination is ever reassigned, and nobody's request costs another destination its picture.
 5. With the override, every destination that lost its picture is returned to the caller, and no other is.
-6. A request is refused only when there's no tie for it, or it names something that the pool doesn't have. A refusal changes nothing.
+6. A request is refused only when there's no tie for it, or it names an unknown id or an unsuitable tie. A refusal changes nothing.
+
+## Other rules
+- Among equally good ties, the one that was added first is taken.
+- A destination that changes source takes a free tie in preference to switching its own.
+- Asking again for the source that a destination already shows changes nothing, and one release still lets go.
+- Releasing a destination that has no picture succeeds, and does nothing.
+- A destination keeps its on-air mark when it's released or loses its picture, and may be marked while it has none.
+- The destination that asks for an override is never reported as lost, even if it was on the seized tie.
+- A lost destination stays dark until it's routed again, even after a tie comes free.
+- A `sacrifice` that doesn't run between the request's frames is refused, even if no tie had to be seized.
+- Names are only labels, and may be empty or repeated. Equipment can't be removed.
