@@ -153,6 +153,7 @@ pub fn Pool.tie_feeding(self, destination: DestinationId) -> TieId? { @feeds.own
 // Returns the destinations that the tie feeds, in no particular order.
 pub fn Pool.destinations_fed_by(self, tie: TieId) -> [DestinationId] {
   claim every fed: DestinationId { result.has(fed) == (@tie_feeding(fed) == tie) }
+  claim result.all_distinct(fed => fed)
 
   @feeds.members_of(tie)
 }
@@ -252,6 +253,8 @@ pub restricted fn Pool.seize(
     }
   }
 
+  claim if succeeds { result.lost.all_distinct(lost => lost) }
+
   // Nobody loses a picture for nothing, or unless they were on the tie that was taken.
   claim if succeeds and (old self).can_route(source, destination) { result.lost.is_empty() }
   claim if succeeds {
@@ -267,6 +270,16 @@ pub restricted fn Pool.seize(
     every tie: TieId {
       if (old self).is_path(source, destination, tie) and (old self).spares_air(tie, destination) {
         every lost in result.lost { not (old self).is_on_air(lost) }
+      }
+    }
+  }
+
+  // No tie would black out fewer on-air destinations, or as few of those and fewer in all.
+  claim if succeeds and sacrifice is none {
+    on_air = result.lost.count(lost => (old self).is_on_air(lost))
+    every tie: TieId {
+      if (old self).is_path(source, destination, tie) {
+        (on_air, result.lost.size) <= (old self).toll(tie, destination)
       }
     }
   }
@@ -338,12 +351,17 @@ fn Pool.least_harmful(self, ties: [TieId], destination: DestinationId) -> TieId?
     }
   }
 
+  claim if result is some(chosen) {
+    every tie in ties { @toll(chosen, destination) <= @toll(tie, destination) }
+  }
+
   ties.min_by(tie => @harm(tie, destination))
 }
 
 // Counts the on-air destinations that seizing the tie would black out, and then all of them.
 fn Pool.harm(self, tie: TieId, destination: DestinationId) -> (Int, Int) {
   claim result.0 >= 0 and (result.0 == 0) == @spares_air(tie, destination)
+  claim result == @toll(tie, destination)
 
   others = @others_fed_by(tie, destination)
   (others.count(other => @is_on_air(other)), others.size)
@@ -457,6 +475,13 @@ pub spec fn Pool.spares_air(self, tie: TieId, asking: DestinationId) -> Bool {
   every fed: DestinationId {
     if @tie_feeding(fed) == tie and @is_on_air(fed) { fed == asking }
   }
+}
+
+// How many on-air destinations the tie feeds, and how many in all, not counting the one that's
+// asking.
+pub spec fn Pool.toll(self, tie: TieId, asking: DestinationId) -> (Int, Int) {
+  fed = @destinations_fed_by(tie)
+  (fed.count(each => each != asking and @is_on_air(each)), fed.count(each => each != asking))
 }
 
 // True if the destination now shows the source by this route, and the route is what it says it is.

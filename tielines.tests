@@ -182,6 +182,22 @@ test "the override spares the air first, and then the most destinations, unless 
   expect pool.seize(cameras[2], monitors[3], sacrifice).lost == lost.map(n => monitors[n])
 }
 
+test "the override blacks out one on-air destination and two others, sooner than two on air" {
+  var Plant { pool, control, cameras, monitors, ties, .. } = plant_with_ties(2)
+  pair = [monitors[0], monitors[1]]
+  trio = [monitors[2], monitors[3], pool.add_destination("MON 4", control)]
+  for on_air in [pair[0], pair[1], trio[0]] { pool.set_on_air(on_air, true) }
+
+  // Either group may be on the earlier tie.
+  trio_at = each(0, 1)
+  for n in 0..2 {
+    for fed in if n == trio_at { trio[..] } else { pair[..] } { _ = pool.route(cameras[n], fed) }
+  }
+
+  seizure = pool.seize(cameras[2], pool.add_destination("ALERT", control))
+  expect seizure.route == :fresh(ties[trio_at]) and seizure.lost == trio
+}
+
 test "the override switches an on-air destination's own tie, at nobody else's cost" {
   var Plant { pool, cameras, monitors, ties, .. } = plant_with_ties(2)
   for n in [0, 1] { _ = pool.route(cameras[n], monitors[n]) }
