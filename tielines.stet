@@ -117,24 +117,69 @@ pub type Pool {
     }
   }
 
-pub fn Pool.new() -> Pool { Pool {} }
+  claim every pub method { @keeps_equipment_of(old self) }
+
+pub fn Pool.new() -> Pool {
+  claim result.frames.size() == 0 and result.sources.size() == 0
+  claim result.destinations.size() == 0 and result.ties.size() == 0
+
+  Pool {}
+}
 
 // Describing the plant
 
-pub fn Pool.add_frame(edit self, name: Str) -> FrameId { @frames.add(Frame { name }) }
+pub fn Pool.add_frame(edit self, name: Str) -> FrameId {
+  claim gained_only(@frames, old @frames, result) and @frames.at(result).name == name
+  claim identical(self, Pool { ..old self, frames: @frames })
+
+  @frames.add(Frame { name })
+}
 
 pub fn Pool.add_source(edit self, name: Str, frame: FrameId) -> SourceId fails Refusal {
+  claim succeeds == (old @frames).has(frame)
+  claim if fails { fails :unknown_frame and identical(self, old self) }
+  claim if succeeds {
+    gained_only(@sources, old @sources, result)
+      and @sources.at(result) == Source { name, frame }
+      and identical(self, Pool { ..old self, sources: @sources })
+  }
+
   if not @frames.has(frame) { fail :unknown_frame }
   @sources.add(Source { name, frame })
 }
 
 pub fn Pool.add_destination(edit self, name: Str, frame: FrameId) -> DestinationId fails Refusal {
+  claim succeeds == (old @frames).has(frame)
+  claim if fails { fails :unknown_frame and identical(self, old self) }
+  claim if succeeds {
+    gained_only(@destinations, old @destinations, result)
+      and @destinations.at(result) == Destination { name, frame, is_on_air: false }
+      and @is_dark(result)
+      and identical(self, Pool { ..old self, destinations: @destinations })
+  }
+
   if not @frames.has(frame) { fail :unknown_frame }
   @destinations.add(Destination { name, frame })
 }
 
 // Adds a tie that can take any source of the frame `from` to the destinations of the frame `to`.
 pub fn Pool.add_tie(edit self, name: Str, from: FrameId, to: FrameId) -> TieId fails Refusal {
+  claim if not (old @frames).has(from) or not (old @frames).has(to) {
+    fails :unknown_frame
+  } else if from == to {
+    fails :tie_within_one_frame
+  } else {
+    succeeds
+  }
+
+  claim if fails { identical(self, old self) }
+  claim if succeeds {
+    gained_only(@ties, old @ties, result)
+      and @ties.at(result) == Tie { name, from, to }
+      and @feeds_nothing(result)
+      and identical(self, Pool { ..old self, ties: @ties })
+  }
+
   if not @frames.has(from) or not @frames.has(to) { fail :unknown_frame }
   if from == to { fail :tie_within_one_frame }
   @ties.add(Tie { name, from, to })
@@ -176,6 +221,8 @@ pub fn Pool.is_free(self, tie: TieId) -> Bool {
 }
 
 pub fn Pool.is_on_air(self, destination: DestinationId) -> Bool {
+  claim result == (@destinations.has(destination) and @destinations.at(destination).is_on_air)
+
   @destinations.get(destination) is some(found) and found.is_on_air
 }
 
@@ -188,6 +235,9 @@ pub fn Pool.set_on_air(edit self, destination: DestinationId, is_on_air: Bool) f
   claim every other: DestinationId {
     other == destination or @is_on_air(other) == (old self).is_on_air(other)
   }
+
+  claim identical(self, Pool { ..old self, destinations: @destinations })
+  claim @destinations.size() == (old @destinations).size()
 
   if not @destinations.has(destination) { fail :unknown_destination }
   @destinations.at(destination).is_on_air = is_on_air
@@ -437,6 +487,31 @@ pub spec fn Pool.has_plant_of(self, before: Pool) -> Bool {
     and identical(@sources, before.sources)
     and identical(@destinations, before.destinations)
     and identical(@ties, before.ties)
+}
+
+// True if all the equipment that was there still is, as it was described. Marks may have changed.
+pub spec fn Pool.keeps_equipment_of(self, before: Pool) -> Bool {
+  keeps_all(@frames, before.frames)
+    and keeps_all(@sources, before.sources)
+    and keeps_all(@ties, before.ties)
+    and every id: DestinationId {
+      if before.destinations.get(id) is some(was) {
+        @destinations.get(id) is some(now) and now.name == was.name and now.frame == was.frame
+      }
+    }
+}
+
+pub spec fn keeps_all<T>(now: IdMap<T>, before: IdMap<T>) -> Bool {
+  every id: Id<T> {
+    if before.has(id) { identical(now.get(id), before.get(id)) }
+  }
+}
+
+// True if the id is new, and every other id finds what it did before.
+pub spec fn gained_only<T>(now: IdMap<T>, before: IdMap<T>, added: Id<T>) -> Bool {
+  now.has(added)
+    and not before.has(added)
+    and every id: Id<T> { id == added or identical(now.get(id), before.get(id)) }
 }
 
 pub spec fn Pool.is_dark(self, destination: DestinationId) -> Bool {

@@ -146,6 +146,18 @@ test "a tie runs one way, and serves only the frame that it reaches" {
   expect pool.route(cameras[0], recorder) == :fresh(tie)
 }
 
+test "two frames may have any number of ties, and one more helps at once when all are busy" {
+  var Plant { pool, studio, control, .. } = plant_with_ties(0)
+  for n in 0..300 {
+    camera = pool.add_source("CAM", studio)
+    monitor = pool.add_destination("MON", control)
+    if n > 0 { expect pool.route(camera, monitor) fails :no_free_tie }
+
+    tie = pool.add_tie("TIE", studio, control)
+    expect pool.route(camera, monitor) == :fresh(tie)
+  }
+}
+
 test "the override takes an on-air tie, and returns everyone who lost a picture" {
   var Plant { pool, cameras, monitors, ties, .. } = plant_with_ties(1)
   for n in [0, 1, 2] { _ = pool.route(cameras[0], monitors[n]) }
