@@ -4,8 +4,10 @@
 
 pub module
 
-// A panic here would take the plant's control software down with it.
+// A panic or a hang here would take the plant's control software down with it.
 must not panic
+must terminate
+must be proved
 
 import idmap { Groups, Id, IdMap }
 
@@ -232,6 +234,7 @@ pub fn Pool.is_on_air(self, destination: DestinationId) -> Bool {
 pub fn Pool.set_on_air(edit self, destination: DestinationId, is_on_air: Bool) fails Refusal {
   claim succeeds == (old @destinations).has(destination)
   claim if succeeds { @is_on_air(destination) == is_on_air } else { identical(self, old self) }
+  claim if fails { fails :unknown_destination }
   claim every other: DestinationId {
     other == destination or @is_on_air(other) == (old self).is_on_air(other)
   }
@@ -250,6 +253,10 @@ pub fn Pool.set_on_air(edit self, destination: DestinationId, is_on_air: Bool) f
 pub fn Pool.route(edit self, source: SourceId, destination: DestinationId) -> Route fails Refusal {
   claim succeeds == (old self).can_route(source, destination)
   claim if fails { identical(self, old self) }
+  claim if fails refusal {
+    (old self).is_true_reason(refusal, source, destination, none)
+  }
+
   claim if succeeds { @has_routed(source, destination, result, old self) }
 
   // Nobody else's picture is touched.
@@ -267,6 +274,7 @@ pub fn Pool.route(edit self, source: SourceId, destination: DestinationId) -> Ro
 pub fn Pool.release(edit self, destination: DestinationId) fails Refusal {
   claim succeeds == (old @destinations).has(destination)
   claim if succeeds { @has_blacked_out([destination], old self) } else { identical(self, old self) }
+  claim if fails { fails :unknown_destination }
 
   if not @destinations.has(destination) { fail :unknown_destination }
   @disconnect([destination])
@@ -293,6 +301,10 @@ pub restricted fn Pool.seize(
     }
 
   claim if fails { identical(self, old self) }
+  claim if fails refusal {
+    (old self).is_true_reason(refusal, source, destination, sacrifice)
+  }
+
   claim if succeeds { @has_routed(source, destination, result.route, old self) }
 
   // The caller hears of exactly those who lost a picture, and nobody else is touched.
@@ -557,6 +569,27 @@ pub spec fn Pool.spares_air(self, tie: TieId, asking: DestinationId) -> Bool {
 pub spec fn Pool.toll(self, tie: TieId, asking: DestinationId) -> (Int, Int) {
   fed = @destinations_fed_by(tie)
   (fed.count(each => each != asking and @is_on_air(each)), fed.count(each => each != asking))
+}
+
+// True if what the refusal says of this request is so.
+pub spec fn Pool.is_true_reason(
+  self,
+  refusal: Refusal,
+  source: SourceId,
+  destination: DestinationId,
+  sacrifice: TieId?,
+) -> Bool {
+  is_known = @sources.has(source) and @destinations.has(destination)
+  is_joined = any tie: TieId { @is_path(source, destination, tie) }
+  match refusal {
+    :unknown_source => not @sources.has(source)
+    :unknown_destination => not @destinations.has(destination)
+    :unsuitable_tie =>
+      is_known and sacrifice is not none and not @is_path(source, destination, sacrifice)
+    :frames_not_joined => is_known and not is_joined and not @is_path(source, destination, none)
+    :no_free_tie => is_joined and not @can_route(source, destination)
+    :tie_within_one_frame | :unknown_frame => false
+  }
 }
 
 // True if the destination now shows the source by this route, and the route is what it says it is.
