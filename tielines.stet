@@ -259,6 +259,11 @@ pub fn Pool.route(edit self, source: SourceId, destination: DestinationId) -> Ro
 
   claim if succeeds { @has_routed(source, destination, result, old self) }
 
+  // Asking again for the same source moves nothing.
+  claim if (old self).source_at(destination) == source {
+    succeeds and result is not :fresh(_) and @is_undisturbed(destination, old self)
+  }
+
   // Nobody else's picture is touched.
   claim every other: DestinationId { other == destination or @is_undisturbed(other, old self) }
 
@@ -593,6 +598,7 @@ pub spec fn Pool.is_true_reason(
 }
 
 // True if the destination now shows the source by this route, and the route is what it says it is.
+// A fresh tie is only taken if none carried the source, and is only one in use if none was free.
 pub spec fn Pool.has_routed(
   self,
   source: SourceId,
@@ -604,7 +610,10 @@ pub spec fn Pool.has_routed(
     :local => @tie_feeding(destination) is none
     :reused(tie) => @tie_feeding(destination) == tie and before.source_on(tie) == source
     :fresh(tie) => @tie_feeding(destination) == tie and every other: TieId {
-      if before.is_path(source, destination, other) { before.source_on(other) != source }
+      if before.is_path(source, destination, other) {
+        before.source_on(other) != source
+          and (before.feeds_nothing(tie) or not before.feeds_nothing(other))
+      }
     }
   }
 }
