@@ -23,4 +23,5 @@
 - The destination that asks for an override is never reported as lost, even if it was on the seized tie.
 - A lost destination stays dark until it's routed again, even after a tie comes free.
 - A `sacrifice` that doesn't run between the request's frames is refused, even if no tie had to be seized.
+- If a request has several faults, an unknown source is reported first, then an unknown destination, and then an unsuitable `sacrifice`. An unknown `sacrifice` counts as unsuitable.
 - Names are only labels, and may be empty or repeated. Equipment can't be removed.

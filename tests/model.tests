@@ -1,39 +1,47 @@
 // Compares the pool with a plain model, in which each tie stores its source and its destinations,
 // and everything is a number. The model is written from SPEC.md and NOTES.md, and calls nothing of
 // the pool's.
+import idmap { Id }
 import random
-import tielines { DestinationId, Pool, Refusal, Route, SourceId, TieId }
+import tielines { DestinationId, FrameId, Pool, Refusal, Route, SourceId, TieId }
 
-// The plant is short of ties, so that requests compete. Nothing runs from frame 2 to frame 0.
-const source_frames = [0, 0, 0, 0, 1, 2, 2]
-const destination_frames = [1, 1, 1, 1, 1, 2, 0]
-const tie_ends = [(0, 1), (2, 1), (0, 1), (0, 2), (1, 0)]
-
-type SourceNumber = Int where 0 <= it < 7
-type DestinationNumber = Int where 0 <= it < 7
-type TieNumber = Int where 0 <= it < 5
-
+// Each kind of equipment is numbered as it's added. A number past the last is an unknown id.
 type Step =
-  | route(SourceNumber, DestinationNumber)
-  | seize(SourceNumber, DestinationNumber, TieNumber?)
-  | release(DestinationNumber)
-  | set_on_air(DestinationNumber, Bool)
+  | add_frame
+  | add_source(Size)
+  | add_destination(Size)
+  | add_tie(Size, Size)
+  | route(Size, Size)
+  | seize(Size, Size, Size?)
+  | release(Size)
+  | set_on_air(Size, Bool)
 
 type Answer = done | local | reused(Int) | fresh(Int, List<Int>) | refused(Refusal)
 
 data ModelTie { from: Int, to: Int, source: Int? = none, fed: List<Int> = [] }
-data Model { ties: List<ModelTie>, pictures: List<Int?>, on_air: List<Bool> }
 
-fn Model.new() -> Model {
-  Model {
-    ties: tie_ends.map(((from, to)) => ModelTie { from, to }),
-    pictures: List<Int?>.filled(destination_frames.size, none),
-    on_air: List.filled(destination_frames.size, false),
-  }
+data Model {
+  frame_count: Int = 0,
+  source_frames: List<Int> = [],
+  destination_frames: List<Int> = [],
+  ties: List<ModelTie> = [],
+  pictures: List<Int?> = [],
+  on_air: List<Bool> = [],
 }
 
 fn Model.apply(edit self, step: Step) -> Answer {
+  if @refusal_of_ids(step) is some(refusal) { return :refused(refusal) }
+
   match step {
+    :add_frame => @frame_count += 1
+    :add_source(frame) => @source_frames.push(frame)
+    :add_destination(frame) => {
+      @destination_frames.push(frame)
+      @pictures.push(none)
+      @on_air.push(false)
+    }
+    :add_tie(from, to) if from == to => return :refused(:tie_within_one_frame)
+    :add_tie(from, to) => @ties.push(ModelTie { from, to })
     :route(source, destination) => return @request(source, destination, false, none)
     :seize(source, destination, named) => return @request(source, destination, true, named)
     :release(destination) => @let_go(destination)
@@ -41,6 +49,17 @@ fn Model.apply(edit self, step: Step) -> Answer {
   }
 
   :done
+}
+
+fn Model.refusal_of_ids(self, step: Step) -> Refusal? {
+  match step {
+    :add_source(frame) | :add_destination(frame) if frame >= @frame_count => :unknown_frame
+    :add_tie(from, to) if max(from, to) >= @frame_count => :unknown_frame
+    :route(source, _) | :seize(source, _, _) if source >= @source_frames.size => :unknown_source
+    :route(_, n) | :seize(_, n, _) | :release(n) | :set_on_air(n, _) if n >= @pictures.size =>
+      :unknown_destination
+    else => none
+  }
 }
 
 fn Model.request(
@@ -67,16 +86,21 @@ fn Model.request(
   answer
 }
 
-fn Model.decide(self, source: Int, destination: Int, is_override: Bool, named: Int?) -> Answer {
-  from = source_frames[source]
-  to = destination_frames[destination]
+fn Model.joining(self, source: Int, destination: Int) -> List<Int> {
   var joining = List<Int>()
   for n, tie in @ties {
-    if tie.from == from and tie.to == to { joining.push(n) }
+    if tie.from == @source_frames[source] and tie.to == @destination_frames[destination] {
+      joining.push(n)
+    }
   }
 
+  joining
+}
+
+fn Model.decide(self, source: Int, destination: Int, is_override: Bool, named: Int?) -> Answer {
+  joining = @joining(source, destination)
   if named is some(n) and not joining.has(n) { return :refused(:unsuitable_tie) }
-  if from == to { return :local }
+  if @source_frames[source] == @destination_frames[destination] { return :local }
   if joining.is_empty() { return :refused(:frames_not_joined) }
   for n in joining {
     if @ties[n].source == source { return :reused(n) }
@@ -92,11 +116,12 @@ fn Model.decide(self, source: Int, destination: Int, is_override: Bool, named: I
 
   if not is_override { return :refused(:no_free_tie) }
 
-  // One on-air destination outweighs all of this plant's others.
+  // One on-air destination outweighs all of the plant's others.
+  heavy = @pictures.size
   var best = joining[0], best_cost = Int.max_value()
   for n in joining {
     cost =
-      @ties[n].fed.sum(fed => if fed == destination { 0 } else if @on_air[fed] { 101 } else { 1 })
+      @ties[n].fed.sum(fed => if fed == destination { 0 } else if @on_air[fed] { heavy } else { 1 })
     if cost < best_cost { (best, best_cost) = (n, cost) }
   }
 
@@ -114,33 +139,30 @@ fn Model.let_go(edit self, destination: Int) {
 
 // The real pool, with the id that each of the model's numbers stands for.
 data Real {
-  pool: Pool,
-  sources: List<SourceId>,
-  destinations: List<DestinationId>,
-  ties: List<TieId>,
-}
-
-fn Real.new() -> Real {
-  var pool = Pool.new()
-  frames = List.filled_by(3, _ => pool.add_frame(""))
-  sources = source_frames.map(frame => pool.add_source("", frames[frame]))
-  destinations = destination_frames.map(frame => pool.add_destination("", frames[frame]))
-  ties = tie_ends.map(((from, to)) => pool.add_tie("", frames[from], frames[to]))
-  Real { pool, sources, destinations, ties }
+  pool: Pool = Pool.new(),
+  frames: List<FrameId> = [],
+  sources: List<SourceId> = [],
+  destinations: List<DestinationId> = [],
+  ties: List<TieId> = [],
 }
 
 fn Real.apply(edit self, step: Step) -> Answer {
   match step {
+    :add_frame => @frames.push(@pool.add_frame(""))
+    :add_source(frame) => @sources.push(@pool.add_source("", id_of(@frames, frame)))
+    :add_destination(frame) => @destinations.push(@pool.add_destination("", id_of(@frames, frame)))
+    :add_tie(from, to) => @ties.push(@pool.add_tie("", id_of(@frames, from), id_of(@frames, to)))
     :route(source, destination) => {
-      route = @pool.route(@sources[source], @destinations[destination])
+      route = @pool.route(id_of(@sources, source), id_of(@destinations, destination))
       return @answer(route, [])
     }
     :seize(source, destination, named) => {
-      seizure = @pool.seize(@sources[source], @destinations[destination], named.map(n => @ties[n]))
+      sacrifice = named.map(n => id_of(@ties, n))
+      seizure = @pool.seize(id_of(@sources, source), id_of(@destinations, destination), sacrifice)
       return @answer(seizure.route, seizure.lost)
     }
-    :release(destination) => @pool.release(@destinations[destination])
-    :set_on_air(destination, is_on_air) => @pool.set_on_air(@destinations[destination], is_on_air)
+    :release(destination) => @pool.release(id_of(@destinations, destination))
+    :set_on_air(n, is_on_air) => @pool.set_on_air(id_of(@destinations, n), is_on_air)
   }
 
   :done
@@ -158,29 +180,71 @@ fn Real.answer(self, route: Route, lost: [DestinationId]) -> Answer {
 
 fn number_of<T: Equal>(ids: [T], id: T) -> Int { ids.find(id) else panic("the pool made up an id") }
 
+fn id_of<T>(ids: [Id<T>], number: Size) -> Id<T> { ids.get(number) else Id.from_number<T>(999_999) }
+
+// Takes the steps in both, starting with no equipment, and compares the two after each.
 fn expect_agreement(steps: [Step]) {
-  var real = Real.new(), model = Model.new()
+  var real = Real {}, model = Model {}
   for step in steps {
     answer = real.apply(step) catch refusal { Answer.refused(refusal) }
     expect answer == model.apply(step)
+    expect_same_state(real, model)
 
-    for n, tie in real.ties {
-      expect real.pool.source_on(tie) == model.ties[n].source.map(source => real.sources[source])
-      expect real.pool.is_free(tie) == model.ties[n].fed.is_empty()
-      fed = real.pool.destinations_fed_by(tie).map(id => number_of(real.destinations, id))
-      expect fed.sorted() == model.ties[n].fed.sorted()
-    }
-
-    for n, destination in real.destinations {
-      tie = model.ties.find_where(each => each.fed.has(n))
-      expect real.pool.tie_feeding(destination) == tie.map(at => real.ties[at])
-      expect real.pool.source_at(destination) == model.pictures[n].map(at => real.sources[at])
-      expect real.pool.is_on_air(destination) == model.on_air[n]
+    if step is :route(source, destination) and model.refusal_of_ids(step) is none {
+      ties = real.pool.ties_for(real.sources[source], real.destinations[destination])
+      expect ties == model.joining(source, destination).map(n => real.ties[n])
     }
   }
 }
 
-test "the pool agrees with the model" (steps: List<Step>) { expect_agreement(steps) }
+fn expect_same_state(real: Real, model: Model) {
+  expect real.pool.frames.ids() == real.frames and real.pool.sources.ids() == real.sources
+  expect real.pool.destinations.ids() == real.destinations and real.pool.ties.ids() == real.ties
+
+  for n, tie in real.ties {
+    expect real.pool.source_on(tie) == model.ties[n].source.map(source => real.sources[source])
+    expect real.pool.is_free(tie) == model.ties[n].fed.is_empty()
+    fed = real.pool.destinations_fed_by(tie).map(id => number_of(real.destinations, id))
+    expect fed.sorted() == model.ties[n].fed.sorted()
+  }
+
+  for n, destination in real.destinations {
+    tie = model.ties.find_where(each => each.fed.has(n))
+    expect real.pool.tie_feeding(destination) == tie.map(at => real.ties[at])
+    expect real.pool.source_at(destination) == model.pictures[n].map(at => real.sources[at])
+    expect real.pool.is_on_air(destination) == model.on_air[n]
+  }
+}
+
+// This plant is short of ties, so that requests compete. Nothing runs from frame 2 to frame 0.
+const source_frames = [0, 0, 0, 0, 1, 2, 2]
+const destination_frames = [1, 1, 1, 1, 1, 2, 0]
+const tie_ends = [(0, 1), (2, 1), (0, 1), (0, 2), (1, 0)]
+
+fn small_plant() -> List<Step> {
+  List.filled(3, Step.add_frame)
+    + source_frames.map(frame => Step.add_source(frame))
+    + destination_frames.map(frame => Step.add_destination(frame))
+    + tie_ends.map(((from, to)) => Step.add_tie(from, to))
+}
+
+// Brings a generated step's numbers down to the small plant's, or one more, so that steps overlap.
+fn Step.in_small_plant(self) -> Step {
+  match self {
+    :add_frame => :add_frame
+    :add_source(frame) => :add_source(frame % 4)
+    :add_destination(frame) => :add_destination(frame % 4)
+    :add_tie(from, to) => :add_tie(from % 4, to % 4)
+    :route(source, destination) => :route(source % 8, destination % 8)
+    :seize(source, destination, named) => :seize(source % 8, destination % 8, named.map(n => n % 6))
+    :release(destination) => :release(destination % 8)
+    :set_on_air(destination, is_on_air) => :set_on_air(destination % 8, is_on_air)
+  }
+}
+
+test "the pool agrees with the model" (steps: List<Step>) {
+  expect_agreement(small_plant() + steps.map(step => step.in_small_plant()))
+}
 
 // Generated runs are short, and seldom fill the ties.
 test "the pool agrees with the model through a long, busy day" {
@@ -197,5 +261,37 @@ test "the pool agrees with the model through a long, busy day" {
     }
   })
 
-  expect_agreement(steps)
+  expect_agreement(small_plant() + steps)
+}
+
+// Most sources are in frame 0 and most destinations in frame 1, and both come faster than ties. So
+// a dozen or so ties compete, each with its own mix of destinations on and off the air.
+fn growing_plant(seed: u64) -> List<Step> {
+  var rng = random.new(seed), model = Model {}
+  List.filled_by(1000, _ => {
+    // Each of these is now and then unknown.
+    from = if rng.below(8) == 0 { rng.below(model.frame_count + 1) } else { 0 }
+    to = if rng.below(8) == 0 { rng.below(model.frame_count + 1) } else { 1 }
+    source = rng.below(model.source_frames.size + 1)
+    destination = rng.below(model.destination_frames.size + 1)
+    step = match rng.below(100) {
+      _ if model.frame_count < 2 and rng.below(2) == 0 => Step.add_frame
+      0 if model.frame_count < 4 => Step.add_frame
+      0..=1 => Step.add_tie(from, to)
+      2..=4 => Step.add_source(from)
+      5..=12 => Step.add_destination(to)
+      13..=15 => Step.release(destination)
+      16..=30 => Step.set_on_air(destination, rng.below(3) > 0)
+      31..=32 => Step.seize(source, destination, rng.below(model.ties.size + 1))
+      33..=40 => Step.seize(source, destination, none)
+      else => Step.route(source, destination)
+    }
+
+    _ = model.apply(step)
+    step
+  })
+}
+
+test "the pool agrees with the model while equipment is added to a live plant" (seed: u64) {
+  expect_agreement(growing_plant(seed))
 }
