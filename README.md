@@ -62,6 +62,8 @@ To ban the override, put one of these lines in the `limits` block of your progra
     nobody may use plant/tielines.Pool.seize
     only src/emergency may use plant/tielines.Pool.seize
 
+`seize` is also a `restricted fn`. So a function that has a `uses` list has to name `Pool.seize` in it, and another package can only call it if you grant that package `may use tielines.Pool.seize`.
+
 ## What's proved
 - A tie carries at most one source, and it's free exactly when it feeds no destination.
 - Every picture comes from the destination's own frame, or by a tie that runs from the source's frame to the destination's.
