@@ -57,7 +57,7 @@ for lost in seizure.lost { Console.print("{pool.destinations.at(lost).name} lost
 
 Switch those destinations away first, or they'll show the tie's new source.
 
-To ban the override, put one of these lines in the `limits` block of your program's package.stet. Code that breaks it won't build.
+To ban the override, put one of these lines in the `limits` block of your program's package.stet. Code that breaks it won't build. The second line limits who calls `seize` itself, so any module can still call what src/emergency makes `pub`.
 
     nobody may use plant/tielines.Pool.seize
     only src/emergency may use plant/tielines.Pool.seize
