@@ -373,6 +373,7 @@ pub restricted fn Pool.seize(
 pub fn Pool.ties_for(self, source: SourceId, destination: DestinationId) -> List<TieId>
     fails Refusal {
   claim succeeds == (@sources.has(source) and @destinations.has(destination))
+  claim if fails refusal { @is_true_reason(refusal, source, destination, none) }
   claim if succeeds {
     every tie: TieId { result.has(tie) == @is_path(source, destination, tie) }
   }
