@@ -13,6 +13,9 @@
 4. Without the override, no tie that feeds an on-air destination is ever reassigned, and nobody's request costs another destination its picture.
 5. With the override, every destination that lost its picture is returned to the caller, and no other is.
 6. A request is refused only when there's no tie for it, or it names an unknown id or an unsuitable tie. A refusal changes nothing.
+7. Left to choose, the override blacks out as few on-air destinations as any tie would, and then as few in all.
+8. The override is clearly marked: plant software can ban it or keep it to one module, and another package needs a grant for it.
+9. Equipment in known frames is always accepted, unless it's a tie within one frame, and stays as it was described. Adding it disturbs no route.
 
 ## Other rules
 - Among equally good ties, the one that was added first is taken.

@@ -65,16 +65,23 @@ To ban the override, put one of these lines in the `limits` block of your progra
 `seize` is also a `restricted fn`. So a function that has a `uses` list has to name `Pool.seize` in it, and another package can only call it if you grant that package `may use tielines.Pool.seize`.
 
 ## What's proved
+These hold for a plant of any size, and any order of calls.
 - A tie carries at most one source, and it's free exactly when it feeds no destination.
 - Every picture comes from the destination's own frame, or by a tie that runs from the source's frame to the destination's.
-- No request, with or without the override, gets a fresh tie while one already carries its source to that frame.
+- No request, with or without the override, gets a fresh tie while one already carries its source to that frame, or switches a tie that's in use while one between its frames is free.
 - No call but `seize` reassigns a tie that feeds an on-air destination, or changes the picture of any destination but the one that it names. Only `set_on_air` changes a mark.
-- `route` succeeds exactly when the source is local, or a tie between the two frames carries it, is free, or feeds only the off-air destination that's asking. That destination then shows the source.
-- `seize` returns every destination that lost its picture and no other, and leaves the rest alone. It blacks nobody out if `route` would have worked. Otherwise it takes the tie that was named, or if none was, spares the air whenever some tie allows that.
-- A refused `route`, `seize`, `release` or `set_on_air` changes nothing.
-- No call into the package panics.
+- `route` succeeds exactly when the source is local, or a tie between the two frames carries it, is free, or feeds only the off-air destination that's asking. That destination then shows the source. If it already did, it stays on its tie.
+- `seize` succeeds exactly when the source is local or a tie runs between the two frames, or if it names a tie, when that one does. The destination then shows the source.
+- `seize` returns every destination that lost its picture, once, and no other, and leaves the rest alone. It blacks nobody out if `route` would have worked. Otherwise it takes the tie that was named. If none was, no other tie would have blacked out fewer on-air destinations, or as few of those and fewer in all.
+- Equipment is accepted exactly when its frames are known, and for a tie, different. It gets a new id and is recorded as it was described, and no later call removes, renames or moves it. A new tie is free, and a new destination is dark and off air.
+- A refused call changes nothing, and the reason that it gives is true.
+- Every call into the package ends, and none panics.
+
+The proofs stop at the pool's own records. They don't show that your software switches what it's told to, that the marks match what's really on air, or that an id came from this pool. They assume that memory doesn't run out, and that Stet's `idmap` keeps its own claims.
 
 ## What's only tested
-- Which free tie is taken, the rest of the override's ranking, and which reason a refusal gives. These are compared with a plain model over generated and long random runs.
-- That equipment is recorded as it was described, and that bad equipment is refused.
-- That a program which bans the override can't call it.
+- That among equally good ties the first one added is taken, the order of `ties_for`, and which reason is given when several are true. These are compared with a plain model, in a small plant and in random ones that grow while routes are live (tests/model.tests).
+- That a program which bans the override, or keeps it to one module, can't call it elsewhere (test/ban.sh).
+- That a `uses` list has to name the override, and that another package needs a grant for it (test/restricted.sh).
+
+No rule is left to a check at run time. The 30 µs above was measured by hand, and no test holds it.
