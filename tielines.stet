@@ -379,7 +379,9 @@ pub fn Pool.ties_for(self, source: SourceId, destination: DestinationId) -> List
   }
 
   (from, to) = @frames_of(source, destination)
-  @ties.ids().filter(tie => @ties.at(tie).from == from and @ties.at(tie).to == to)
+
+  // `at` would leave a guard, which a caller's `must not panic` rejects.
+  @ties.ids().filter(tie => @ties.get(tie) is some(ends) and ends.from == from and ends.to == to)
 }
 
 fn Pool.frames_of(self, source: SourceId, destination: DestinationId) -> (FrameId, FrameId)
