@@ -242,4 +242,15 @@ test "an unknown id is refused, and is linked to nothing" {
   expect not pool.is_free(unknown()) and not pool.is_on_air(unknown())
 }
 
-expect "{Refusal.no_free_tie}" == "every tie between the two frames is in use"
+// The claims are about which refusal is given, and not the words that an operator reads.
+test "each refusal is put in its own words" {
+  expect Refusal.all.map(refusal => "{refusal.name}: {refusal}") == [
+    "no_free_tie: every tie between the two frames is in use",
+    "frames_not_joined: no tie runs from the source's frame to the destination's",
+    "unsuitable_tie: that tie doesn't run from the source's frame to the destination's",
+    "tie_within_one_frame: a tie has to join two different frames",
+    "unknown_frame: the pool has no such frame",
+    "unknown_source: the pool has no such source",
+    "unknown_destination: the pool has no such destination",
+  ]
+}
