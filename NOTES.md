@@ -2,9 +2,11 @@
 
 ## Open questions
 - **May a destination change source on the tie that it has to itself, when no other tie is free?** SPEC.md says to fail when none is free, but also that a tie is freed when its last destination lets go. Today an off-air destination may, since otherwise a monitor could get stuck on one picture. An on-air destination may not, since that would reassign a tie that feeds the air. It needs a second tie or the override.
-- **Does the on-air mark lock the destination too?** SPEC.md only protects its tie. Today a call that names an on-air destination may route it to another source or release it, with no override.
+- **Does the on-air mark lock the destination too?** SPEC.md only protects its tie. Today a call that names an on-air destination may route it to another source or release it, with no override. So even software that bans the override can release PROGRAM, and give its tie to a monitor. The alternative is to refuse those calls until the mark is taken off, which would also stop an ordinary cut on air.
 - **May an ordinary request take a tie that feeds only other, off-air destinations?** Today it may not, since SPEC.md says to fail when none is free. That takes the override too.
 - **May a route pass through a third frame?** SPEC.md speaks of one tie for a request, so today it may not.
+- **Does the pool have to outlast a restart of the control software?** SPEC.md doesn't say. Today it can't be saved, or told which tie already carries a source. Asking for the same routes again may pick other ties, and so switch one that still feeds the air. The alternative is a call that records a route on a named tie.
+- **Will one program have several pools?** Today an id from another pool is taken for this pool's equipment of the same number, so releasing another plant's monitor can darken this one's PROGRAM. The alternative is for the caller to give each pool a label that its ids carry, which changes `Pool.new` and the id types.
 
 ## What must always hold
 1. A tie carries at most one source, so every destination on it sees the picture that it asked for.
@@ -16,6 +18,7 @@
 7. Left to choose, the override blacks out as few on-air destinations as any tie would, and then as few in all.
 8. The override is clearly marked: plant software can ban it or keep it to one module, and another package needs a grant for it.
 9. Equipment in known frames is always accepted, unless it's a tie within one frame, and stays as it was described. Adding it disturbs no route.
+10. No call panics or hangs, and plant software that says `must not panic` and `must terminate` can make every call.
 
 ## Other rules
 - Among equally good ties, the one that was added first is taken.

@@ -45,7 +45,9 @@ demo/main.stet plays a longer shift, with an emergency in it.
 | `ties_for(source, destination)` | Lists the ties that could carry a route, in use or not. |
 | `frames`, `sources`, `destinations`, `ties` | The equipment, as read-only `IdMap`s. |
 
-A request looks at every tie, which takes about 30 µs in a plant with 7,680 of them.
+Carry out each call's switching before you make the next call. That includes `release`: switch the destination away, or it'll show whatever its old tie carries next.
+
+A request looks at every tie, which takes about 30 µs in a plant with 7,680 of them. A refusal or an override takes two or three times as long.
 
 ## The override
 `seize` does what `route` would, but where that finds no free tie, it takes one that's in use. It picks the tie that blacks out the fewest on-air destinations, and then the fewest in all, unless the engineer names one as `sacrifice`. It returns the route, and the destinations that lost their picture.
@@ -62,6 +64,8 @@ To ban the override, put one of these lines in the `limits` block of your progra
     nobody may use plant/tielines.Pool.seize
     only src/emergency may use plant/tielines.Pool.seize
 
+A ban doesn't stop a call that names the on-air destination itself. `release`, `route` and `set_on_air` may still darken it, change its source or unmark it, and its tie may then go to another source. So check who may make those calls.
+
 `seize` is also a `restricted fn`. So a function that has a `uses` list has to name `Pool.seize` in it, and another package can only call it if you grant that package `may use tielines.Pool.seize`.
 
 ## What's proved
@@ -77,11 +81,13 @@ These hold for a plant of any size, and any order of calls.
 - A refused call changes nothing, and the reason that it gives is true.
 - Every call into the package ends, and none panics.
 
-The proofs stop at the pool's own records. They don't show that your software switches what it's told to, that the marks match what's really on air, or that an id came from this pool. They assume that memory doesn't run out, and that Stet's `idmap` keeps its own claims.
+The proofs stop at the pool's own records. They don't show that your software switches what it's told to, that the marks match what's really on air, or that an id came from this pool. The rules about every call cover Pool's methods, so a plain function that's added to tielines.stet to edit a pool would need its own claims. The proofs assume that memory doesn't run out, and that Stet's `idmap` keeps its own claims.
 
 ## What's only tested
 - That among equally good ties the first one added is taken, the order of `ties_for`, and which reason is given when several are true. These are compared with a plain model, in a small plant and in random ones that grow while routes are live (tests/model.tests).
+- The words of each refusal (tielines.tests).
+- That a program which says `must not panic` and `must terminate` can call every function, and be released (test/no_panic.sh). Such a program should look equipment up by `get`, and not by `at` as the examples do.
 - That a program which bans the override, or keeps it to one module, can't call it elsewhere (test/ban.sh).
 - That a `uses` list has to name the override, and that another package needs a grant for it (test/restricted.sh).
 
-No rule is left to a check at run time. The 30 µs above was measured by hand, and no test holds it.
+No rule is left to a check at run time. The times above were measured by hand, and no test holds them.
