@@ -43,14 +43,17 @@ pub fn Route.tie(self) -> TieId? {
 pub data Seizure { route: Route, lost: List<DestinationId> }
 
 // Why a call was refused. A refused call changes nothing.
-pub table Refusal      | message: Str {
-  no_free_tie          | "every tie between the two frames is in use"
-  frames_not_joined    | "no tie runs from the source's frame to the destination's"
-  unsuitable_tie       | "that tie doesn't run from the source's frame to the destination's"
-  tie_within_one_frame | "a tie has to join two different frames"
-  unknown_frame        | "the pool has no such frame"
-  unknown_source       | "the pool has no such source"
-  unknown_destination  | "the pool has no such destination"
+pub table Refusal               | message: Str {
+  no_free_tie                   | "every tie between the two frames is in use"
+  frames_not_joined             | "no tie runs from the source's frame to the destination's"
+  unsuitable_tie                | "that tie doesn't run from the source's frame to the destination's"
+  tie_within_one_frame          | "a tie has to join two different frames"
+  unknown_frame                 | "the pool has no such frame"
+  unknown_source                | "the pool has no such source"
+  unknown_destination           | "the pool has no such destination"
+  destination_has_another_route | "the destination already has another route"
+  tie_has_another_source        | "that tie carries another source"
+  source_has_another_tie        | "another tie already carries the source to the destination's frame"
 }
 
 Refusal is Shown {
@@ -109,7 +112,7 @@ pub type Pool {
     }
   }
 
-  claim every pub method except [route, release, seize] {
+  claim every pub method except [route, record, release, seize] {
     every destination: DestinationId { @is_undisturbed(destination, old self) }
   }
 
@@ -273,6 +276,29 @@ pub fn Pool.route(edit self, source: SourceId, destination: DestinationId) -> Ro
 
   @connect(source, destination, route.tie())
   route
+}
+
+// Records a route that's already switched, as after a restart, so there's nothing to switch.
+// `through` is the tie that it uses, or none if the source and the destination are in one frame.
+pub fn Pool.record(edit self, source: SourceId, destination: DestinationId, through: TieId?)
+    fails Refusal {
+  claim every other: DestinationId { other == destination or @is_undisturbed(other, old self) }
+
+  (from, to) = @frames_of(source, destination)
+  ties = @ties_for(source, destination)
+  is_suitable = if through is some(tie) { ties.has(tie) } else { from == to }
+  if not is_suitable { fail :unsuitable_tie }
+  if @source_at(destination) is some(shown) {
+    if shown == source and @tie_feeding(destination) == through { return }
+    fail :destination_has_another_route
+  }
+
+  if through is some(tie) and @source_on(tie) != source {
+    if not @is_free(tie) { fail :tie_has_another_source }
+    if ties.any(other => @source_on(other) == source) { fail :source_has_another_tie }
+  }
+
+  @connect(source, destination, through)
 }
 
 // Takes the destination's picture away. That frees its tie, unless the tie feeds others too.
@@ -597,6 +623,7 @@ pub spec fn Pool.is_true_reason(
     :frames_not_joined => is_known and not is_joined and not @is_path(source, destination, none)
     :no_free_tie => is_joined and not @can_route(source, destination)
     :tie_within_one_frame | :unknown_frame => false
+    :destination_has_another_route | :tie_has_another_source | :source_has_another_tie => false
   }
 }
 

@@ -252,5 +252,8 @@ test "each refusal is put in its own words" {
     "unknown_frame: the pool has no such frame",
     "unknown_source: the pool has no such source",
     "unknown_destination: the pool has no such destination",
+    "destination_has_another_route: the destination already has another route",
+    "tie_has_another_source: that tie carries another source",
+    "source_has_another_tie: another tie already carries the source to the destination's frame",
   ]
 }

@@ -26,6 +26,8 @@ fn call_everything(edit pool: Pool) {
   _ = pool.add_destination("MON 1", any_id())
   _ = pool.add_tie("TIE 1", from: any_id(), to: any_id())
   pool.set_on_air(any_id(), true)
+  pool.record(any_id(), any_id(), none)
+  pool.record(any_id(), any_id(), any_id())
   _ = pool.route(any_id(), any_id()).tie()
   _ = pool.seize(any_id(), any_id())
   _ = pool.seize(any_id(), any_id(), any_id())
