@@ -12,6 +12,7 @@ type Step =
   | add_destination(Size)
   | add_tie(Size, Size)
   | route(Size, Size)
+  | record(Size, Size, Size?)
   | seize(Size, Size, Size?)
   | release(Size)
   | set_on_air(Size, Bool)
@@ -43,6 +44,7 @@ fn Model.apply(edit self, step: Step) -> Answer {
     :add_tie(from, to) if from == to => return :refused(:tie_within_one_frame)
     :add_tie(from, to) => @ties.push(ModelTie { from, to })
     :route(source, destination) => return @request(source, destination, false, none)
+    :record(source, destination, named) => return @record(source, destination, named)
     :seize(source, destination, named) => return @request(source, destination, true, named)
     :release(destination) => @let_go(destination)
     :set_on_air(destination, is_on_air) => @on_air[destination] = is_on_air
@@ -55,9 +57,9 @@ fn Model.refusal_of_ids(self, step: Step) -> Refusal? {
   match step {
     :add_source(frame) | :add_destination(frame) if frame >= @frame_count => :unknown_frame
     :add_tie(from, to) if max(from, to) >= @frame_count => :unknown_frame
-    :route(source, _) | :seize(source, _, _) if source >= @source_frames.size => :unknown_source
-    :route(_, n) | :seize(_, n, _) | :release(n) | :set_on_air(n, _) if n >= @pictures.size =>
-      :unknown_destination
+    :route(n, _) | :record(n, _, _) | :seize(n, _, _) if n >= @source_frames.size => :unknown_source
+    :route(_, n) | :record(_, n, _) | :seize(_, n, _) if n >= @pictures.size => :unknown_destination
+    :release(n) | :set_on_air(n, _) if n >= @pictures.size => :unknown_destination
     else => none
   }
 }
@@ -84,6 +86,39 @@ fn Model.request(
   }
 
   answer
+}
+
+fn Model.record(edit self, source: Int, destination: Int, named: Int?) -> Answer {
+  if @pictures[destination] == source and @tie_feeding(destination) == named { return :done }
+
+  is_local = @source_frames[source] == @destination_frames[destination]
+  if named is none and not is_local { return :refused(:unsuitable_tie) }
+  if named is some(n) and not @joining(source, destination).has(n) {
+    return :refused(:unsuitable_tie)
+  }
+
+  if @pictures[destination] is not none { return :refused(:destination_has_another_route) }
+  if named is some(n) {
+    if @ties[n].source is some(carried) and carried != source {
+      return :refused(:tie_has_another_source)
+    }
+
+    for other, tie in @ties {
+      if other != n and tie.source == source and tie.to == @destination_frames[destination] {
+        return :refused(:source_has_another_tie)
+      }
+    }
+
+    @ties[n].source = source
+    @ties[n].fed.push(destination)
+  }
+
+  @pictures[destination] = source
+  :done
+}
+
+fn Model.tie_feeding(self, destination: Int) -> Int? {
+  @ties.find_where(tie => tie.fed.has(destination))
 }
 
 fn Model.joining(self, source: Int, destination: Int) -> List<Int> {
@@ -156,6 +191,10 @@ fn Real.apply(edit self, step: Step) -> Answer {
       route = @pool.route(id_of(@sources, source), id_of(@destinations, destination))
       return @answer(route, [])
     }
+    :record(source, destination, named) => {
+      through = named.map(n => id_of(@ties, n))
+      @pool.record(id_of(@sources, source), id_of(@destinations, destination), through)
+    }
     :seize(source, destination, named) => {
       sacrifice = named.map(n => id_of(@ties, n))
       seizure = @pool.seize(id_of(@sources, source), id_of(@destinations, destination), sacrifice)
@@ -209,7 +248,7 @@ fn expect_same_state(real: Real, model: Model) {
   }
 
   for n, destination in real.destinations {
-    tie = model.ties.find_where(each => each.fed.has(n))
+    tie = model.tie_feeding(n)
     expect real.pool.tie_feeding(destination) == tie.map(at => real.ties[at])
     expect real.pool.source_at(destination) == model.pictures[n].map(at => real.sources[at])
     expect real.pool.is_on_air(destination) == model.on_air[n]
@@ -236,6 +275,8 @@ fn Step.in_small_plant(self) -> Step {
     :add_destination(frame) => :add_destination(frame % 4)
     :add_tie(from, to) => :add_tie(from % 4, to % 4)
     :route(source, destination) => :route(source % 8, destination % 8)
+    :record(source, destination, named) =>
+      :record(source % 8, destination % 8, named.map(n => n % 6))
     :seize(source, destination, named) => :seize(source % 8, destination % 8, named.map(n => n % 6))
     :release(destination) => :release(destination % 8)
     :set_on_air(destination, is_on_air) => :set_on_air(destination % 8, is_on_air)
@@ -246,17 +287,22 @@ test "the pool agrees with the model" (steps: List<Step>) {
   expect_agreement(small_plant() + steps.map(step => step.in_small_plant()))
 }
 
+fn tie_or_none(edit rng: random.Rng, count: Size) -> Size? {
+  if rng.below(4) == 0 { none } else { rng.below(count) }
+}
+
 // Generated runs are short, and seldom fill the ties.
 test "the pool agrees with the model through a long, busy day" {
   var rng = random.new(1)
-  steps = List.filled_by(20_000, _ => {
+  steps = List.filled_by(25_000, _ => {
     source = rng.below(source_frames.size)
     destination = rng.below(destination_frames.size)
-    match rng.below(8) {
+    match rng.below(10) {
       0 => Step.release(destination)
       1 => Step.set_on_air(destination, rng.below(2) == 0)
       2 => Step.seize(source, destination, rng.below(tie_ends.size))
       3 => Step.seize(source, destination, none)
+      4..=5 => Step.record(source, destination, tie_or_none(edit rng, tie_ends.size))
       else => Step.route(source, destination)
     }
   })
@@ -268,13 +314,13 @@ test "the pool agrees with the model through a long, busy day" {
 // a dozen or so ties compete, each with its own mix of destinations on and off the air.
 fn growing_plant(seed: u64) -> List<Step> {
   var rng = random.new(seed), model = Model {}
-  List.filled_by(1000, _ => {
+  List.filled_by(1100, _ => {
     // Each of these is now and then unknown.
     from = if rng.below(8) == 0 { rng.below(model.frame_count + 1) } else { 0 }
     to = if rng.below(8) == 0 { rng.below(model.frame_count + 1) } else { 1 }
     source = rng.below(model.source_frames.size + 1)
     destination = rng.below(model.destination_frames.size + 1)
-    step = match rng.below(100) {
+    step = match rng.below(110) {
       _ if model.frame_count < 2 and rng.below(2) == 0 => Step.add_frame
       0 if model.frame_count < 4 => Step.add_frame
       0..=1 => Step.add_tie(from, to)
@@ -284,6 +330,7 @@ fn growing_plant(seed: u64) -> List<Step> {
       16..=30 => Step.set_on_air(destination, rng.below(3) > 0)
       31..=32 => Step.seize(source, destination, rng.below(model.ties.size + 1))
       33..=40 => Step.seize(source, destination, none)
+      41..=50 => Step.record(source, destination, tie_or_none(edit rng, model.ties.size + 1))
       else => Step.route(source, destination)
     }
 
