@@ -342,3 +342,40 @@ fn growing_plant(seed: u64) -> List<Step> {
 test "the pool agrees with the model while equipment is added to a live plant" (seed: u64) {
   expect_agreement(growing_plant(seed))
 }
+
+// Describes the plant to a new pool, and then records its routes and marks in a shuffled order.
+fn Real.restarted(self, edit rng: random.Rng) -> Real {
+  plant = @frames.map(_ => Step.add_frame)
+    + @pool.sources.values.map(source => Step.add_source(number_of(@frames, source.frame)))
+    + @pool.destinations.values.map(each => Step.add_destination(number_of(@frames, each.frame)))
+    + @pool.ties.values.map(tie => {
+      Step.add_tie(number_of(@frames, tie.from), number_of(@frames, tie.to))
+    })
+
+  var live = List<Step>()
+  for n, destination in @destinations {
+    if @pool.is_on_air(destination) { live.push(:set_on_air(n, true)) }
+    if @pool.source_at(destination) is some(source) {
+      tie = @pool.tie_feeding(destination).map(id => number_of(@ties, id))
+      live.push(:record(number_of(@sources, source), n, tie))
+    }
+  }
+
+  rng.shuffle(edit live)
+  var restarted = Real {}
+  for step in plant + live { expect restarted.apply(step) == :done }
+  restarted
+}
+
+test "a pool that's restarted now and then answers as one that never was" (seed: u64) {
+  var rng = random.new(seed), steady = Real {}, restarted = Real {}, model = Model {}
+  for step in growing_plant(seed) {
+    if rng.below(50) == 0 { restarted = restarted.restarted(edit rng) }
+
+    expected = steady.apply(step) catch refusal { Answer.refused(refusal) }
+    answer = restarted.apply(step) catch refusal { Answer.refused(refusal) }
+    expect answer == expected
+    _ = model.apply(step)
+    expect_same_state(restarted, model)
+  }
+}
