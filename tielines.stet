@@ -282,7 +282,36 @@ pub fn Pool.route(edit self, source: SourceId, destination: DestinationId) -> Ro
 // `through` is the tie that it uses, or none if the source and the destination are in one frame.
 pub fn Pool.record(edit self, source: SourceId, destination: DestinationId, through: TieId?)
     fails Refusal {
+  claim if (old self).has_route(source, destination, through) {
+    succeeds and identical(self, old self)
+  } else if not (old @sources).has(source) {
+    fails :unknown_source
+  } else if not (old @destinations).has(destination) {
+    fails :unknown_destination
+  } else if not (old self).is_path(source, destination, through) {
+    fails :unsuitable_tie
+  } else if not (old self).is_dark(destination) {
+    fails :destination_has_another_route
+  } else if through is some(tie) and (old self).carries_another_source(tie, source) {
+    fails :tie_has_another_source
+  } else if (old self).goes_by_another_tie(source, destination, through) {
+    fails :source_has_another_tie and @can_route(source, destination)
+  } else {
+    succeeds
+  }
+
+  claim if fails { identical(self, old self) }
+  claim if succeeds {
+    @has_plant_of(old self) and @has_route(source, destination, through)
+  }
+
   claim every other: DestinationId { other == destination or @is_undisturbed(other, old self) }
+
+  // No picture changes, even the named destination's, and nor does the source on a tie in use.
+  claim every each: DestinationId { (old self).is_dark(each) or @is_undisturbed(each, old self) }
+  claim every tie: TieId {
+    (old self).feeds_nothing(tie) or @source_on(tie) == (old self).source_on(tie)
+  }
 
   (from, to) = @frames_of(source, destination)
   ties = @ties_for(source, destination)
@@ -562,6 +591,31 @@ pub spec fn gained_only<T>(now: IdMap<T>, before: IdMap<T>, added: Id<T>) -> Boo
 
 pub spec fn Pool.is_dark(self, destination: DestinationId) -> Bool {
   @source_at(destination) is none and @tie_feeding(destination) is none
+}
+
+pub spec fn Pool.has_route(
+  self,
+  source: SourceId,
+  destination: DestinationId,
+  through: TieId?,
+) -> Bool {
+  @source_at(destination) == source and @tie_feeding(destination) == through
+}
+
+pub spec fn Pool.carries_another_source(self, tie: TieId, source: SourceId) -> Bool {
+  any fed: DestinationId { @tie_feeding(fed) == tie and @source_at(fed) != source }
+}
+
+// True if a tie other than `through` carries the source to the destination's frame.
+pub spec fn Pool.goes_by_another_tie(
+  self,
+  source: SourceId,
+  destination: DestinationId,
+  through: TieId?,
+) -> Bool {
+  any tie: TieId {
+    through != tie and @is_path(source, destination, tie) and @source_on(tie) == source
+  }
 }
 
 // True if the destination shows the source that it did before, by the same tie.
