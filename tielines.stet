@@ -313,6 +313,13 @@ pub fn Pool.record(edit self, source: SourceId, destination: DestinationId, thro
     (old self).feeds_nothing(tie) or @source_on(tie) == (old self).source_on(tie)
   }
 
+  // Any pool's routes can be taken up in any order, since each one leaves the rest acceptable.
+  claim every live: Pool {
+    if (old self).is_part_of(live) and live.has_route(source, destination, through) {
+      succeeds and @is_part_of(live)
+    }
+  }
+
   (from, to) = @frames_of(source, destination)
   ties = @ties_for(source, destination)
   is_suitable = if through is some(tie) { ties.has(tie) } else { from == to }
@@ -600,6 +607,17 @@ pub spec fn Pool.has_route(
   through: TieId?,
 ) -> Bool {
   @source_at(destination) == source and @tie_feeding(destination) == through
+}
+
+// True if the other pool has the same equipment in the same frames, and every route that this one
+// has. Their marks may differ.
+pub spec fn Pool.is_part_of(self, whole: Pool) -> Bool {
+  identical(@sources, whole.sources)
+    and identical(@ties, whole.ties)
+    and every destination: DestinationId {
+      @destinations.get(destination)?.frame == whole.destinations.get(destination)?.frame
+        and (@is_dark(destination) or @is_undisturbed(destination, whole))
+    }
 }
 
 pub spec fn Pool.carries_another_source(self, tie: TieId, source: SourceId) -> Bool {
