@@ -124,6 +124,12 @@ pub type Pool {
 
   claim every pub method { @keeps_equipment_of(old self) }
 
+// The claims about every method don't see a plain function, so only these methods, which each claim
+// whose pictures they leave alone, may change the links. test/only_methods.sh keeps a plain
+// function from editing a pool some other way.
+claim never uses Pool.connect except [Pool.route, Pool.record, Pool.seize]
+claim never uses Pool.disconnect except [Pool.release, Pool.seize]
+
 pub fn Pool.new() -> Pool {
   claim result.frames.size() == 0 and result.sources.size() == 0
   claim result.destinations.size() == 0 and result.ties.size() == 0

@@ -120,3 +120,16 @@ test "a record names no tie within a frame, and a suitable one between two" {
   expect pool.record(unknown(), unknown(), none) fails :unknown_source
   expect pool.record(cam_4, unknown(), unknown<Tie>()) fails :unknown_destination
 }
+
+// test/only_methods.sh shows that a plain function which cleared this tie would be caught.
+test "an on-air destination's tie outlasts every ordinary call that doesn't name it" {
+  var Plant { pool, tie_1, tie_2, cam_4, news, clock, program, mon_1, mon_2, .. } = Plant.new()
+  expect pool.route(cam_4, program) == :fresh(tie_1)
+
+  expect pool.record(news, mon_1, tie_1) fails :tie_has_another_source
+  pool.record(news, mon_1, tie_2)
+  expect pool.route(clock, mon_2) fails :no_free_tie
+  expect pool.route(cam_4, mon_2) == :reused(tie_1)
+  pool.release(mon_2)
+  expect pool.source_at(program) == cam_4 and pool.tie_feeding(program) == tie_1
+}

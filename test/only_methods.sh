@@ -1,0 +1,63 @@
+#!/bin/sh
+set -e
+# A caller's pool is only changed by Pool's methods on `edit self`, since the claims about every
+# call cover nothing else. A `claim never uses` can't rule out a write to a field, so this also
+# reads the package's public signatures, as the compiler lists them.
+
+package=$PWD
+scratch=$(mktemp -d)
+trap 'rm -rf "$scratch"' EXIT
+
+# Prints each other public function in this folder that edits anything, or returns a pool.
+list_uncovered() {
+  for module in *.stet; do
+    test "$module" = package.stet || stet doc "$module" --quiet
+  done > "$scratch/signatures"
+  sed -E 's/(fn Pool\.[a-z0-9_]+\()edit self/\1self/; /^pub fn Pool\.new\(\) -> Pool$/d' \
+    "$scratch/signatures" | grep -wE 'edit|->.*Pool' || test $? = 1
+}
+
+uncovered=$(list_uncovered)
+if [ -n "$uncovered" ]; then
+  echo "the claims about every call don't cover these, so make each a method on \`edit self\`:"
+  echo "$uncovered"
+  exit 1
+fi
+
+# The rest shows that such edits are caught. Each could black out an on-air destination.
+mkdir "$scratch/package"
+cd "$scratch/package"
+cp "$package"/*.stet .
+
+add_function() {
+  printf '\n%s\n' "$1" | cat "$package/tielines.stet" - > tielines.stet
+}
+
+expect_listed() {
+  add_function "$1"
+  stet check
+  list_uncovered | grep clear_tie
+}
+
+add_function 'pub fn clear_tie(edit pool: Pool, tie: TieId) {
+  pool.disconnect(copy pool.destinations_fed_by(tie))
+}'
+if stet check > "$scratch/refusal" 2>&1; then
+  echo "clear_tie got past the claims"
+  exit 1
+fi
+grep "other-route.*clear_tie > Pool.disconnect" "$scratch/refusal"
+
+expect_listed 'pub fn clear_tie(edit pool: Pool, tie: TieId) {
+  for fed in pool.feeds.remove_owner(tie) { _ = pool.pictures.remove_member(fed) }
+}'
+
+expect_listed 'pub fn clear_tie(edit pool: Pool, tie: TieId) fails Refusal {
+  for fed in copy pool.destinations_fed_by(tie) { pool.release(fed) }
+}'
+
+expect_listed 'pub fn Pool.clear_ties_of(edit self, edit other: Pool) { other = copy self }'
+
+expect_listed 'pub fn Pool.clear_ties(take self) -> Pool {
+  Pool { ..self, pictures: Groups.new(), feeds: Groups.new() }
+}'
