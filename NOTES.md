@@ -1,7 +1,7 @@
 # Notes
 
 ## Open questions
-- **Should a refused record keep its tie out of use?** The ticket says that it changes nothing. So if two ties really carry one source to a frame, the second is refused and still looks free, and a request for another source could switch it, even if it feeds the air. Today the caller has to move that destination before it takes requests, as README.md shows. The alternative is for the pool to hold such a tie back until then.
+- **Should a refused record keep its tie out of use?** The ticket says that it changes nothing. So if two ties really carry one source to a frame, the second is refused and still looks free, and a request for another source could switch it, even if it feeds the air. Today the caller has to move that destination before it takes requests, as README.md says. The alternative is for the pool to hold such a tie back until then.
 
 ## What must always hold
 1. A tie carries at most one source, so every destination on it sees the picture that it asked for.
