@@ -19,10 +19,11 @@ fn main() {
   pool.set_on_air(program, true)
 
   for destination in [program, monitor] {
-    match pool.route(camera, destination) {
-      :local => Console.print("Connect it within the frame")
-      :fresh(tie) => Console.print("Put the camera on {pool.ties.at(tie).name}, and connect to that")
-      :reused(tie) => Console.print("Connect to {pool.ties.at(tie).name}, which has the camera")
+    for leg in pool.route(camera, destination) {
+      match leg {
+        :fresh(tie) => Console.print("Put the camera on {pool.ties.at(tie).name}, and connect to that")
+        :reused(tie) => Console.print("Connect to {pool.ties.at(tie).name}, which has the camera")
+      }
     }
   }
 
@@ -77,7 +78,7 @@ fn main() {
   pool.set_on_air(program, true)
 
   // Now take requests. This one shares TIE 2, and leaves PROGRAM's tie alone.
-  if pool.route(news, monitor_2) is :reused(tie) {
+  if pool.route(news, monitor_2) is [:reused(tie)] {
     Console.print("Connect to {pool.ties.at(tie).name}, which has the news")
   }
 }

@@ -25,16 +25,17 @@ pub type SourceId = Id<Source>
 pub type DestinationId = Id<Destination>
 pub type TieId = Id<Tie>
 
-// How a source gets to a destination, which tells the caller what to switch.
-pub type Route =
-  | local          // They're in one frame, so connect them there.
-  | reused(TieId)  // The tie already carries the source, so connect the destination to it.
-  | fresh(TieId)   // Connect the tie to the source, and the destination to the tie.
+// How a source gets to a destination, which tells the caller what to switch. It has a leg for each
+// tie, in order from the source, and none if the two are in one frame. The destination is connected
+// to the last leg's tie, or else to the source.
+pub type Route = List<Leg>
 
-// Returns the tie that the route uses, or none if it's local.
-pub fn Route.tie(self) -> TieId? {
+pub type Leg =
+  | reused(TieId)  // The tie already carries the source.
+  | fresh(TieId)   // Connect the tie to the source.
+
+pub fn Leg.tie(self) -> TieId {
   match self {
-    :local => none
     :reused(tie) | :fresh(tie) => tie
   }
 }
@@ -270,7 +271,9 @@ pub fn Pool.route(edit self, source: SourceId, destination: DestinationId) -> Ro
 
   // Asking again for the same source moves nothing.
   claim if (old self).source_at(destination) == source {
-    succeeds and result is not :fresh(_) and @is_undisturbed(destination, old self)
+    succeeds
+      and @is_undisturbed(destination, old self)
+      and every leg in result { leg is :reused(_) }
   }
 
   // Nobody else's picture is touched.
@@ -280,7 +283,7 @@ pub fn Pool.route(edit self, source: SourceId, destination: DestinationId) -> Ro
     fail if @ties_for(source, destination).is_empty() { :frames_not_joined } else { :no_free_tie }
   }
 
-  @connect(source, destination, route.tie())
+  @connect(source, destination, route.first()?.tie())
   route
 }
 
@@ -423,7 +426,7 @@ pub restricted fn Pool.seize(
   ties = @ties_for(source, destination)
   if sacrifice is some(named) and not ties.has(named) { fail :unsuitable_tie }
   if harmless is some(route) {
-    @connect(source, destination, route.tie())
+    @connect(source, destination, route.first()?.tie())
     return Seizure { route, lost: [] }
   }
 
@@ -431,7 +434,7 @@ pub restricted fn Pool.seize(
   lost = @others_fed_by(tie, destination)
   @disconnect(lost)
   @connect(source, destination, tie)
-  Seizure { route: :fresh(tie), lost }
+  Seizure { route: [:fresh(tie)], lost }
 }
 
 // Choosing a tie
@@ -464,12 +467,12 @@ fn Pool.harmless_route(self, source: SourceId, destination: DestinationId) -> Ro
   claim if succeeds { (result is not none) == @can_route(source, destination) }
 
   (from, to) = @frames_of(source, destination)
-  if from == to { return :local }
+  if from == to { return [] }
 
   ties = @ties_for(source, destination)
-  if ties.first_where(tie => @source_on(tie) == source) is some(tie) { return :reused(tie) }
-  if ties.first_where(tie => @is_free(tie)) is some(tie) { return :fresh(tie) }
-  if @switchable_tie(destination) is some(tie) and ties.has(tie) { return :fresh(tie) }
+  if ties.first_where(tie => @source_on(tie) == source) is some(tie) { return [:reused(tie)] }
+  if ties.first_where(tie => @is_free(tie)) is some(tie) { return [:fresh(tie)] }
+  if @switchable_tie(destination) is some(tie) and ties.has(tie) { return [:fresh(tie)] }
   none
 }
 
@@ -715,13 +718,14 @@ pub spec fn Pool.has_routed(
   before: Pool,
 ) -> Bool {
   @has_plant_of(before) and @source_at(destination) == source and match route {
-    :local => @tie_feeding(destination) is none
-    :reused(tie) => @tie_feeding(destination) == tie and before.source_on(tie) == source
-    :fresh(tie) => @tie_feeding(destination) == tie and every other: TieId {
+    [] => @tie_feeding(destination) is none
+    [:reused(tie)] => @tie_feeding(destination) == tie and before.source_on(tie) == source
+    [:fresh(tie)] => @tie_feeding(destination) == tie and every other: TieId {
       if before.is_path(source, destination, other) {
         before.source_on(other) != source
           and (before.feeds_nothing(tie) or not before.feeds_nothing(other))
       }
     }
+    else => false
   }
 }

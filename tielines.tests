@@ -51,17 +51,17 @@ fn plant_with_ties(count: Size) -> Plant {
 
 test "a source in the destination's own frame needs no tie" {
   var Plant { pool, player, monitors, .. } = plant_with_ties(0)
-  expect pool.route(player, monitors[0]) == :local
+  expect pool.route(player, monitors[0]) == []
   expect pool.source_at(monitors[0]) == player and pool.tie_feeding(monitors[0]) is none
 }
 
 test "a tie that carries the source is reused, even if an earlier one is free" {
   var Plant { pool, cameras, monitors, ties, .. } = plant_with_ties(2)
-  expect pool.route(cameras[0], monitors[0]) == :fresh(ties[0])
-  expect pool.route(cameras[1], monitors[1]) == :fresh(ties[1])
+  expect pool.route(cameras[0], monitors[0]) == [:fresh(ties[0])]
+  expect pool.route(cameras[1], monitors[1]) == [:fresh(ties[1])]
   pool.release(monitors[0])
 
-  expect pool.route(cameras[1], monitors[2]) == :reused(ties[1])
+  expect pool.route(cameras[1], monitors[2]) == [:reused(ties[1])]
   expect pool.destinations_fed_by(ties[1]) == [monitors[1], monitors[2]]
   expect pool.is_free(ties[0])
 }
@@ -83,9 +83,9 @@ test "a destination that changes source lets go of its old tie" {
   var Plant { pool, cameras, player, monitors, ties, .. } = plant_with_ties(2)
   _ = pool.route(cameras[0], monitors[0])
 
-  expect pool.route(cameras[1], monitors[0]) == :fresh(ties[1])
+  expect pool.route(cameras[1], monitors[0]) == [:fresh(ties[1])]
   expect pool.is_free(ties[0])
-  expect pool.route(player, monitors[0]) == :local
+  expect pool.route(player, monitors[0]) == []
   expect pool.is_free(ties[1])
 }
 
@@ -106,7 +106,7 @@ test "with no free tie, a destination switches the tie that it has to itself onl
   expect pool.source_on(ties[0]) == cameras[0]
 
   pool.set_on_air(monitors[0], false)
-  expect pool.route(cameras[1], monitors[0]) == :fresh(ties[0])
+  expect pool.route(cameras[1], monitors[0]) == [:fresh(ties[0])]
   expect pool.source_on(ties[0]) == cameras[1]
 }
 
@@ -127,7 +127,7 @@ test "an on-air destination may change source by a free tie, or let go, and keep
   pool.set_on_air(monitors[0], true)
   _ = pool.route(cameras[0], monitors[0])
 
-  expect pool.route(cameras[1], monitors[0]) == :fresh(ties[1])
+  expect pool.route(cameras[1], monitors[0]) == [:fresh(ties[1])]
   pool.release(monitors[0])
   expect pool.is_on_air(monitors[0]) and ties.all(tie => pool.is_free(tie))
 }
@@ -143,7 +143,7 @@ test "a tie runs one way, and serves only the frame that it reaches" {
   expect pool.route(cameras[0], recorder) fails :frames_not_joined
 
   tie = pool.add_tie("TIE E", studio, edit_suite)
-  expect pool.route(cameras[0], recorder) == :fresh(tie)
+  expect pool.route(cameras[0], recorder) == [:fresh(tie)]
 }
 
 test "two frames may have any number of ties, and one more helps at once when all are busy" {
@@ -154,7 +154,7 @@ test "two frames may have any number of ties, and one more helps at once when al
     if n > 0 { expect pool.route(camera, monitor) fails :no_free_tie }
 
     tie = pool.add_tie("TIE", studio, control)
-    expect pool.route(camera, monitor) == :fresh(tie)
+    expect pool.route(camera, monitor) == [:fresh(tie)]
   }
 }
 
@@ -165,7 +165,7 @@ test "the override takes an on-air tie, and returns everyone who lost a picture"
 
   // The destination that asked was on that tie too, but it has a picture.
   seizure = pool.seize(cameras[1], monitors[1])
-  expect seizure == Seizure { route: :fresh(ties[0]), lost: [monitors[0], monitors[2]] }
+  expect seizure == Seizure { route: [:fresh(ties[0])], lost: [monitors[0], monitors[2]] }
   expect pool.source_on(ties[0]) == cameras[1]
     and pool.destinations_fed_by(ties[0]) == [monitors[1]]
   expect seizure.lost.all(lost => pool.source_at(lost) is none and pool.tie_feeding(lost) is none)
@@ -177,10 +177,10 @@ test "the override blacks nobody out if an ordinary request would do, even when 
   _ = pool.route(cameras[0], monitors[0])
 
   expect pool.seize(cameras[1], monitors[1], ties[0])
-    == Seizure { route: :fresh(ties[1]), lost: [] }
+    == Seizure { route: [:fresh(ties[1])], lost: [] }
   expect pool.seize(cameras[1], monitors[2], ties[0])
-    == Seizure { route: :reused(ties[1]), lost: [] }
-  expect pool.seize(player, monitors[3]) == Seizure { route: :local, lost: [] }
+    == Seizure { route: [:reused(ties[1])], lost: [] }
+  expect pool.seize(player, monitors[3]) == Seizure { route: [], lost: [] }
 }
 
 test "the override spares the air first, and then the most destinations, unless it names a tie" {
@@ -207,7 +207,7 @@ test "the override blacks out one on-air destination and two others, sooner than
   }
 
   seizure = pool.seize(cameras[2], pool.add_destination("ALERT", control))
-  expect seizure.route == :fresh(ties[trio_at]) and seizure.lost == trio
+  expect seizure.route == [:fresh(ties[trio_at])] and seizure.lost == trio
 }
 
 test "the override switches an on-air destination's own tie, at nobody else's cost" {
@@ -215,7 +215,7 @@ test "the override switches an on-air destination's own tie, at nobody else's co
   for n in [0, 1] { _ = pool.route(cameras[n], monitors[n]) }
   pool.set_on_air(monitors[1], true)
 
-  expect pool.seize(cameras[2], monitors[1]) == Seizure { route: :fresh(ties[1]), lost: [] }
+  expect pool.seize(cameras[2], monitors[1]) == Seizure { route: [:fresh(ties[1])], lost: [] }
 }
 
 test "the override can't use a tie that doesn't join the two frames" {

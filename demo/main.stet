@@ -2,11 +2,14 @@
 import tielines { DestinationId, Pool, Route, SourceId }
 
 fn describe(pool: Pool, route: Route) -> Text {
-  match route {
-    :local => "needs no tie"
+  if route.is_empty() { return "needs no tie" }
+
+  legs = route.map(leg => match leg {
     :reused(tie) => "shares {pool.ties.at(tie).name}"
     :fresh(tie) => "takes {pool.ties.at(tie).name}"
-  }
+  })
+
+  legs.join(" and ")
 }
 
 fn label(pool: Pool, source: SourceId, destination: DestinationId) -> Text {

@@ -28,7 +28,7 @@ fn call_everything(edit pool: Pool) {
   pool.set_on_air(any_id(), true)
   pool.record(any_id(), any_id(), none)
   pool.record(any_id(), any_id(), any_id())
-  _ = pool.route(any_id(), any_id()).tie()
+  for leg in pool.route(any_id(), any_id()) { _ = leg.tie() }
   _ = pool.seize(any_id(), any_id())
   _ = pool.seize(any_id(), any_id(), any_id())
   pool.release(any_id())

@@ -17,7 +17,10 @@ type Step =
   | release(Size)
   | set_on_air(Size, Bool)
 
-type Answer = done | local | reused(Int) | fresh(Int, List<Int>) | refused(Refusal)
+// A route's legs, and then the destinations that lost their picture.
+type Answer = done | routed(List<ModelLeg>, List<Int>) | refused(Refusal)
+
+data ModelLeg { tie: Int, is_fresh: Bool }
 
 data ModelTie { from: Int, to: Int, source: Int? = none, fed: List<Int> = [] }
 
@@ -72,17 +75,14 @@ fn Model.request(
   named: Int?,
 ) -> Answer {
   answer = @decide(source, destination, is_override, named)
-  if answer is :refused(_) { return answer }
-
-  if answer is :fresh(_, lost) {
-    for other in lost { @let_go(other) }
-  }
+  :routed(legs, lost) = answer else return answer
+  for other in lost { @let_go(other) }
 
   @let_go(destination)
   @pictures[destination] = source
-  if answer is :reused(tie) | :fresh(tie, _) {
-    @ties[tie].source = source
-    @ties[tie].fed.push(destination)
+  for leg in legs {
+    @ties[leg.tie].source = source
+    @ties[leg.tie].fed.push(destination)
   }
 
   answer
@@ -135,18 +135,20 @@ fn Model.joining(self, source: Int, destination: Int) -> List<Int> {
 fn Model.decide(self, source: Int, destination: Int, is_override: Bool, named: Int?) -> Answer {
   joining = @joining(source, destination)
   if named is some(n) and not joining.has(n) { return :refused(:unsuitable_tie) }
-  if @source_frames[source] == @destination_frames[destination] { return :local }
+  if @source_frames[source] == @destination_frames[destination] { return :routed([], []) }
   if joining.is_empty() { return :refused(:frames_not_joined) }
   for n in joining {
-    if @ties[n].source == source { return :reused(n) }
+    if @ties[n].source == source { return :routed([ModelLeg { tie: n, is_fresh: false }], []) }
   }
 
   for n in joining {
-    if @ties[n].source is none { return :fresh(n, []) }
+    if @ties[n].source is none { return :routed([ModelLeg { tie: n, is_fresh: true }], []) }
   }
 
   for n in joining {
-    if @ties[n].fed == [destination] and not @on_air[destination] { return :fresh(n, []) }
+    if @ties[n].fed == [destination] and not @on_air[destination] {
+      return :routed([ModelLeg { tie: n, is_fresh: true }], [])
+    }
   }
 
   if not is_override { return :refused(:no_free_tie) }
@@ -161,7 +163,8 @@ fn Model.decide(self, source: Int, destination: Int, is_override: Bool, named: I
   }
 
   taken = named else best
-  :fresh(taken, @ties[taken].fed.filter(fed => fed != destination).sorted())
+  lost = @ties[taken].fed.filter(fed => fed != destination).sorted()
+  :routed([ModelLeg { tie: taken, is_fresh: true }], lost)
 }
 
 fn Model.let_go(edit self, destination: Int) {
@@ -208,13 +211,8 @@ fn Real.apply(edit self, step: Step) -> Answer {
 }
 
 fn Real.answer(self, route: Route, lost: [DestinationId]) -> Answer {
-  expect route is :fresh(_) or lost.is_empty()
-  match route {
-    :local => :local
-    :reused(tie) => :reused(number_of(@ties, tie))
-    :fresh(tie) =>
-      :fresh(number_of(@ties, tie), lost.map(id => number_of(@destinations, id)).sorted())
-  }
+  legs = route.map(leg => ModelLeg { tie: number_of(@ties, leg.tie()), is_fresh: leg is :fresh(_) })
+  :routed(legs, lost.map(id => number_of(@destinations, id)).sorted())
 }
 
 fn number_of<T: Equal>(ids: [T], id: T) -> Int { ids.find(id) else panic("the pool made up an id") }

@@ -58,14 +58,14 @@ test "a recorded tie isn't free, and the override spares the one that feeds the 
   pool.record(cam_4, program, tie_1)
 
   expect pool.route(clock, mon_2) fails :no_free_tie
-  expect pool.seize(clock, mon_2) == Seizure { route: :fresh(tie_2), lost: [mon_1] }
+  expect pool.seize(clock, mon_2) == Seizure { route: [:fresh(tie_2)], lost: [mon_1] }
 }
 
 test "a recorded tie is reused, and is freed when its last destination lets go" {
   var Plant { pool, tie_1, tie_2, cam_4, news, program, mon_1, mon_2, .. } = Plant.new()
   pool.record(cam_4, program, tie_2)
-  expect pool.route(cam_4, mon_1) == :reused(tie_2)
-  expect pool.route(news, mon_2) == :fresh(tie_1)
+  expect pool.route(cam_4, mon_1) == [:reused(tie_2)]
+  expect pool.route(news, mon_2) == [:fresh(tie_1)]
 
   pool.release(program)
   expect pool.source_on(tie_2) == cam_4
@@ -95,7 +95,7 @@ test "a tie's other source is reported before a source's other tie, which a requ
 
   pool.release(mon_1)
   expect pool.record(cam_4, mon_2, tie_1) fails :source_has_another_tie
-  expect pool.route(cam_4, mon_2) == :reused(tie_2)
+  expect pool.route(cam_4, mon_2) == [:reused(tie_2)]
 }
 
 test "a record never replaces a destination's route" {
@@ -124,12 +124,12 @@ test "a record names no tie within a frame, and a suitable one between two" {
 // test/only_methods.sh shows that a plain function which cleared this tie would be caught.
 test "an on-air destination's tie outlasts every ordinary call that doesn't name it" {
   var Plant { pool, tie_1, tie_2, cam_4, news, clock, program, mon_1, mon_2, .. } = Plant.new()
-  expect pool.route(cam_4, program) == :fresh(tie_1)
+  expect pool.route(cam_4, program) == [:fresh(tie_1)]
 
   expect pool.record(news, mon_1, tie_1) fails :tie_has_another_source
   pool.record(news, mon_1, tie_2)
   expect pool.route(clock, mon_2) fails :no_free_tie
-  expect pool.route(cam_4, mon_2) == :reused(tie_1)
+  expect pool.route(cam_4, mon_2) == [:reused(tie_1)]
   pool.release(mon_2)
   expect pool.source_at(program) == cam_4 and pool.tie_feeding(program) == tie_1
 }
