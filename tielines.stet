@@ -68,12 +68,23 @@ pub type Pool {
   pub readonly sources: IdMap<Source> = IdMap.new(),
   pub readonly destinations: IdMap<Destination> = IdMap.new(),
   pub readonly ties: IdMap<Tie> = IdMap.new(),
+  bundles: Map<(FrameId, FrameId), List<TieId>> = Map(),  // The ties from one frame to another.
   pictures: Groups<Source, Destination> = Groups.new(),
   feeds: Groups<Tie, Destination> = Groups.new(),
 }
   claim @pictures.joins(@sources, @destinations) and @feeds.joins(@ties, @destinations)
   claim every tie: TieId {
-    if @ties.get(tie) is some(ends) { ends.from != ends.to }
+    if @ties.get(tie) is some(ends) {
+      ends.from != ends.to and @frames.has(ends.from) and @frames.has(ends.to)
+    }
+  }
+
+  claim every from: FrameId {
+    every to: FrameId {
+      every tie: TieId {
+        (@bundles.get((from, to)) is some(bundle) and bundle.has(tie)) == @runs(tie, from, to)
+      }
+    }
   }
 
   // Every picture has a path, by a tie between the right frames or else within one frame.
@@ -189,12 +200,14 @@ pub fn Pool.add_tie(edit self, name: Str, from: FrameId, to: FrameId) -> TieId f
     gained_only(@ties, old @ties, result)
       and @ties.at(result) == Tie { name, from, to }
       and @feeds_nothing(result)
-      and identical(self, Pool { ..old self, ties: @ties })
+      and identical(self, Pool { ..old self, ties: @ties, bundles: @bundles })
   }
 
   if not @frames.has(from) or not @frames.has(to) { fail :unknown_frame }
   if from == to { fail :tie_within_one_frame }
-  @ties.add(Tie { name, from, to })
+  tie = @ties.add(Tie { name, from, to })
+  @bundles.get_or_insert((from, to), []).push(tie)
+  tie
 }
 
 // Reading the routes. An id that the pool doesn't have is linked to nothing.
@@ -450,9 +463,14 @@ pub fn Pool.ties_for(self, source: SourceId, destination: DestinationId) -> List
   }
 
   (from, to) = @frames_of(source, destination)
+  copy @ties_between(from, to)
+}
 
-  // `at` would leave a guard, which a caller's `must not panic` rejects.
-  @ties.ids().filter(tie => @ties.get(tie) is some(ends) and ends.from == from and ends.to == to)
+// Returns the ties that run straight from one frame to the other, in the order they were added.
+fn Pool.ties_between(self, from: FrameId, to: FrameId) -> [TieId] {
+  claim every tie: TieId { result.has(tie) == @runs(tie, from, to) }
+
+  @bundles.get((from, to)) else []
 }
 
 fn Pool.frames_of(self, source: SourceId, destination: DestinationId) -> (FrameId, FrameId)
@@ -554,6 +572,10 @@ spec fn Pool.frame_at(self, destination: DestinationId) -> FrameId? {
   @destinations.get(destination)?.frame
 }
 
+pub spec fn Pool.runs(self, tie: TieId, from: FrameId, to: FrameId) -> Bool {
+  @ties.get(tie) is some(ends) and ends.from == from and ends.to == to
+}
+
 // True if the tie runs from the source's frame to the destination's, or with no tie, if those are
 // the same frame.
 pub spec fn Pool.is_path(
@@ -565,7 +587,7 @@ pub spec fn Pool.is_path(
   from = @sources.get(source) else return false
   to = @destinations.get(destination) else return false
   tie = through else return from.frame == to.frame
-  @ties.get(tie) is some(ends) and ends.from == from.frame and ends.to == to.frame
+  @runs(tie, from.frame, to.frame)
 }
 
 pub spec fn Pool.feeds_nothing(self, tie: TieId) -> Bool {
