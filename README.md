@@ -42,7 +42,7 @@ demo/main.stet plays a longer shift, with an emergency in it.
 | `release(destination)` | Takes its picture away. A tie is freed when its last destination lets go. |
 | `set_on_air(destination, is_on_air)` | Marks it as on air or off air. |
 | `seize(source, destination, sacrifice)` | The override, below. `sacrifice` is optional. |
-| `source_at`, `tie_feeding`, `is_on_air` | Tell you about a destination. |
+| `source_at`, `ties_feeding`, `is_on_air` | Tell you about a destination. |
 | `source_on`, `destinations_fed_by`, `is_free` | Tell you about a tie. |
 | `ties_for(source, destination)` | Lists the ties that could carry a route, in use or not. |
 | `frames`, `sources`, `destinations`, `ties` | The equipment, as read-only `IdMap`s. |
@@ -72,9 +72,9 @@ fn main() {
   monitor_2 = pool.add_destination("MON 2", control)
 
   // Record what the frames are doing, and the marks, in any order. There's nothing to switch.
-  pool.record(news, monitor_1, tie_2)
-  pool.record(camera, program, tie_1)
-  pool.record(bars, monitor_2, none)
+  pool.record(news, monitor_1, [tie_2])
+  pool.record(camera, program, [tie_1])
+  pool.record(bars, monitor_2, [])
   pool.set_on_air(program, true)
 
   // Now take requests. This one shares TIE 2, and leaves PROGRAM's tie alone.

@@ -32,7 +32,7 @@ pub type Route = List<Leg>
 
 pub type Leg =
   | reused(TieId)  // The tie already carries the source.
-  | fresh(TieId)   // Connect the tie to the source.
+  | fresh(TieId)   // Connect the tie to the source, or to the previous leg's tie.
 
 pub fn Leg.tie(self) -> TieId {
   match self {
@@ -47,14 +47,14 @@ pub data Seizure { route: Route, lost: List<DestinationId> }
 pub table Refusal               | message: Str {
   no_free_tie                   | "every tie between the two frames is in use"
   frames_not_joined             | "no tie runs from the source's frame to the destination's"
-  unsuitable_tie                | "that tie doesn't run from the source's frame to the destination's"
+  unsuitable_tie                | "the ties named don't fit a way between the two frames"
   tie_within_one_frame          | "a tie has to join two different frames"
   unknown_frame                 | "the pool has no such frame"
   unknown_source                | "the pool has no such source"
   unknown_destination           | "the pool has no such destination"
   destination_has_another_route | "the destination already has another route"
-  tie_has_another_source        | "that tie carries another source"
-  source_has_another_tie        | "another tie already carries the source to the destination's frame"
+  tie_has_another_source        | "a tie that was named carries another source"
+  source_has_another_tie        | "another tie already carries the source between the same two frames"
 }
 
 Refusal is Shown {
@@ -70,9 +70,11 @@ pub type Pool {
   pub readonly ties: IdMap<Tie> = IdMap.new(),
   bundles: Map<(FrameId, FrameId), List<TieId>> = Map(),  // The ties from one frame to another.
   pictures: Groups<Source, Destination> = Groups.new(),
-  feeds: Groups<Tie, Destination> = Groups.new(),
+  first_ties: Groups<Tie, Destination> = Groups.new(),
+  second_ties: Groups<Tie, Destination> = Groups.new(),
 }
-  claim @pictures.joins(@sources, @destinations) and @feeds.joins(@ties, @destinations)
+  claim @pictures.joins(@sources, @destinations)
+  claim @first_ties.joins(@ties, @destinations) and @second_ties.joins(@ties, @destinations)
   claim every tie: TieId {
     if @ties.get(tie) is some(ends) {
       ends.from != ends.to and @frames.has(ends.from) and @frames.has(ends.to)
@@ -87,29 +89,34 @@ pub type Pool {
     }
   }
 
-  // Every picture has a path, by a tie between the right frames or else within one frame.
+  // Every picture has an unbroken path from its source.
   claim every destination: DestinationId {
     if @pictures.owner_of(destination) is some(source) {
-      @is_path(source, destination, @feeds.owner_of(destination))
+      @is_path(source, destination, @way_to(destination))
     } else {
-      @feeds.owner_of(destination) is none
+      @first_ties.owner_of(destination) is none
     }
+  }
+
+  claim every destination: DestinationId {
+    @first_ties.owner_of(destination) is not none or @second_ties.owner_of(destination) is none
   }
 
   // A tie carries at most one source.
   claim every a: DestinationId {
     every b: DestinationId {
-      if @feeds.owner_of(a) is some(tie) and @feeds.owner_of(b) == tie {
-        @pictures.owner_of(a) == @pictures.owner_of(b)
+      every tie: TieId {
+        if @feeds(tie, a) and @feeds(tie, b) { @pictures.owner_of(a) == @pictures.owner_of(b) }
       }
     }
   }
 
-  // No source takes up two ties into one frame.
+  // No source takes two ties between the same two frames.
   claim every a: DestinationId {
     every b: DestinationId {
-      if @pictures.owner_of(a) == @pictures.owner_of(b) and @frame_at(a) == @frame_at(b) {
-        @feeds.owner_of(a) == @feeds.owner_of(b)
+      if @pictures.owner_of(a) == @pictures.owner_of(b) {
+        not @are_parallel(@first_ties.owner_of(a), @first_ties.owner_of(b))
+          and not @are_parallel(@second_ties.owner_of(a), @second_ties.owner_of(b))
       }
     }
   }
@@ -118,8 +125,10 @@ pub type Pool {
   // or frees it because the destination itself has let go.
   claim every pub method except [seize] {
     every destination: DestinationId {
-      if (old self).is_on_air(destination) and (old self).tie_feeding(destination) is some(tie) {
-        @feeds_nothing(tie) or @source_on(tie) == (old self).source_on(tie)
+      every tie: TieId {
+        if (old self).is_on_air(destination) and (old self).feeds(tie, destination) {
+          @feeds_nothing(tie) or @source_on(tie) == (old self).source_on(tie)
+        }
       }
     }
   }
@@ -217,21 +226,32 @@ pub fn Pool.source_at(self, destination: DestinationId) -> SourceId? {
   @pictures.owner_of(destination)
 }
 
-// Returns the tie that feeds the destination, or none if its source is local or it has no picture.
-pub fn Pool.tie_feeding(self, destination: DestinationId) -> TieId? { @feeds.owner_of(destination) }
+// Returns the ties that feed the destination, in order from its source. There are none if its
+// source is local or it has no picture.
+pub fn Pool.ties_feeding(self, destination: DestinationId) -> List<TieId> {
+  claim result == @way_to(destination)
+  claim every tie: TieId { result.has(tie) == @feeds(tie, destination) }
 
-// Returns the destinations that the tie feeds, in no particular order.
+  first = @first_ties.owner_of(destination) else return []
+  second = @second_ties.owner_of(destination) else return [first]
+  [first, second]
+}
+
+// Returns the destinations that the tie feeds, near or far, in no particular order.
 pub fn Pool.destinations_fed_by(self, tie: TieId) -> [DestinationId] {
-  claim every fed: DestinationId { result.has(fed) == (@tie_feeding(fed) == tie) }
+  claim every fed: DestinationId { result.has(fed) == @feeds(tie, fed) }
   claim result.all_distinct(fed => fed)
 
-  @feeds.members_of(tie)
+  // A tie is first in all of its routes if it leaves its source's frame, and otherwise second in
+  // all.
+  fed = @first_ties.members_of(tie)
+  if fed.is_empty() { @second_ties.members_of(tie) } else { fed }
 }
 
 // Returns the source that the tie carries, or none if it's free.
 pub fn Pool.source_on(self, tie: TieId) -> SourceId? {
   claim every destination: DestinationId {
-    if @tie_feeding(destination) == tie { result is not none and result == @source_at(destination) }
+    if @feeds(tie, destination) { result is not none and result == @source_at(destination) }
   }
 
   claim (result is none) == @feeds_nothing(tie)
@@ -296,13 +316,13 @@ pub fn Pool.route(edit self, source: SourceId, destination: DestinationId) -> Ro
     fail if @ties_for(source, destination).is_empty() { :frames_not_joined } else { :no_free_tie }
   }
 
-  @connect(source, destination, route.first()?.tie())
+  @connect(source, destination, route.map(leg => leg.tie()))
   route
 }
 
 // Records a route that's already switched, as after a restart, so there's nothing to switch.
-// `through` is the tie that it uses, or none if the source and the destination are in one frame.
-pub fn Pool.record(edit self, source: SourceId, destination: DestinationId, through: TieId?)
+// `through` is its ties in order from the source, or empty if the two are in one frame.
+pub fn Pool.record(edit self, source: SourceId, destination: DestinationId, through: [TieId])
     fails Refusal {
   claim if (old self).has_route(source, destination, through) {
     succeeds and identical(self, old self)
@@ -314,10 +334,10 @@ pub fn Pool.record(edit self, source: SourceId, destination: DestinationId, thro
     fails :unsuitable_tie
   } else if not (old self).is_dark(destination) {
     fails :destination_has_another_route
-  } else if through is some(tie) and (old self).carries_another_source(tie, source) {
+  } else if any tie in through { (old self).carries_another_source(tie, source) } {
     fails :tie_has_another_source
-  } else if (old self).goes_by_another_tie(source, destination, through) {
-    fails :source_has_another_tie and @can_route(source, destination)
+  } else if any tie in through { (old self).goes_by_another_tie(source, tie) } {
+    fails :source_has_another_tie and (through.size == 2 or @can_route(source, destination))
   } else {
     succeeds
   }
@@ -343,23 +363,21 @@ pub fn Pool.record(edit self, source: SourceId, destination: DestinationId, thro
   }
 
   (from, to) = @frames_of(source, destination)
-  ties = @ties_for(source, destination)
-  is_suitable = if through is some(tie) { ties.has(tie) } else { from == to }
-  if not is_suitable { fail :unsuitable_tie }
+  if not @leads(through, from, to) { fail :unsuitable_tie }
   if @source_at(destination) is some(shown) {
-    if shown == source and @tie_feeding(destination) == through { return }
+    if shown == source and @ties_feeding(destination) == through { return }
     fail :destination_has_another_route
   }
 
-  if through is some(tie) and @source_on(tie) != source {
-    if not @is_free(tie) { fail :tie_has_another_source }
-    if ties.any(other => @source_on(other) == source) { fail :source_has_another_tie }
+  if through.any(tie => @source_on(tie) != source and not @is_free(tie)) {
+    fail :tie_has_another_source
   }
 
+  if through.any(tie => @is_carried_beside(source, tie)) { fail :source_has_another_tie }
   @connect(source, destination, through)
 }
 
-// Takes the destination's picture away. That frees its tie, unless the tie feeds others too.
+// Takes the destination's picture away. That frees each of its ties that feeds no others.
 pub fn Pool.release(edit self, destination: DestinationId) fails Refusal {
   claim succeeds == (old @destinations).has(destination)
   claim if succeeds { @has_blacked_out([destination], old self) } else { identical(self, old self) }
@@ -383,10 +401,10 @@ pub restricted fn Pool.seize(
   // It works whenever there's a path, however busy the ties are.
   claim succeeds
     == if sacrifice is some(named) {
-      (old self).is_path(source, destination, named)
+      (old self).is_path(source, destination, [named])
     } else {
-      (old self).is_path(source, destination, none)
-        or any tie: TieId { (old self).is_path(source, destination, tie) }
+      (old self).is_path(source, destination, [])
+        or any tie: TieId { (old self).is_path(source, destination, [tie]) }
     }
 
   claim if fails { identical(self, old self) }
@@ -409,17 +427,20 @@ pub restricted fn Pool.seize(
   // Nobody loses a picture for nothing, or unless they were on the tie that was taken.
   claim if succeeds and (old self).can_route(source, destination) { result.lost.is_empty() }
   claim if succeeds {
-    every lost in result.lost { (old self).tie_feeding(lost) == @tie_feeding(destination) }
+    every lost in result.lost {
+      any tie in @way_to(destination) { (old self).feeds(tie, lost) }
+    }
   }
 
   claim if succeeds and sacrifice is some(named) and not (old self).can_route(source, destination) {
-    @tie_feeding(destination) == named
+    @way_to(destination) == [named]
   }
 
   // Left to choose, it spares the air if any tie allows that.
   claim if succeeds and sacrifice is none {
     every tie: TieId {
-      if (old self).is_path(source, destination, tie) and (old self).spares_air(tie, destination) {
+      if (old self).is_path(source, destination, [tie])
+          and (old self).spares_air(tie, destination) {
         every lost in result.lost { not (old self).is_on_air(lost) }
       }
     }
@@ -429,7 +450,7 @@ pub restricted fn Pool.seize(
   claim if succeeds and sacrifice is none {
     on_air = result.lost.count(lost => (old self).is_on_air(lost))
     every tie: TieId {
-      if (old self).is_path(source, destination, tie) {
+      if (old self).is_path(source, destination, [tie]) {
         (on_air, result.lost.size) <= (old self).toll(tie, destination)
       }
     }
@@ -439,14 +460,14 @@ pub restricted fn Pool.seize(
   ties = @ties_for(source, destination)
   if sacrifice is some(named) and not ties.has(named) { fail :unsuitable_tie }
   if harmless is some(route) {
-    @connect(source, destination, route.first()?.tie())
+    @connect(source, destination, route.map(leg => leg.tie()))
     return Seizure { route, lost: [] }
   }
 
   tie = sacrifice else @least_harmful(ties, destination) else fail :frames_not_joined
   lost = @others_fed_by(tie, destination)
   @disconnect(lost)
-  @connect(source, destination, tie)
+  @connect(source, destination, [tie])
   Seizure { route: [:fresh(tie)], lost }
 }
 
@@ -459,7 +480,7 @@ pub fn Pool.ties_for(self, source: SourceId, destination: DestinationId) -> List
   claim succeeds == (@sources.has(source) and @destinations.has(destination))
   claim if fails refusal { @is_true_reason(refusal, source, destination, none) }
   claim if succeeds {
-    every tie: TieId { result.has(tie) == @is_path(source, destination, tie) }
+    every tie: TieId { result.has(tie) == @is_path(source, destination, [tie]) }
   }
 
   (from, to) = @frames_of(source, destination)
@@ -480,12 +501,37 @@ fn Pool.frames_of(self, source: SourceId, destination: DestinationId) -> (FrameI
   (from, to)
 }
 
+// True if the ties are a way from one frame to the other, or there are none and it's the same
+// frame.
+fn Pool.leads(self, ties: [TieId], from: FrameId, to: FrameId) -> Bool {
+  match ties {
+    [] => from == to
+    [tie] => @ties_between(from, to).has(tie)
+    [first, second] => {
+      ends = @ties.get(first) else return false
+      from != to and ends.from == from and @ties_between(ends.to, to).has(second)
+    }
+    else => false
+  }
+}
+
+// True if another tie between the same two frames carries the source.
+fn Pool.is_carried_beside(self, source: SourceId, tie: TieId) -> Bool {
+  claim result == @goes_by_another_tie(source, tie)
+
+  ends = @ties.get(tie) else return false
+  @ties_between(ends.from, ends.to).any(other => other != tie and @source_on(other) == source)
+}
+
 // Returns a route that needs no override, or none if there's no tie for one.
 fn Pool.harmless_route(self, source: SourceId, destination: DestinationId) -> Route? fails Refusal {
   claim if succeeds { (result is not none) == @can_route(source, destination) }
 
   (from, to) = @frames_of(source, destination)
   if from == to { return [] }
+  if @source_at(destination) == source {
+    return @ties_feeding(destination).map(tie => Leg.reused(tie))
+  }
 
   ties = @ties_for(source, destination)
   if ties.first_where(tie => @source_on(tie) == source) is some(tie) { return [:reused(tie)] }
@@ -497,7 +543,7 @@ fn Pool.harmless_route(self, source: SourceId, destination: DestinationId) -> Ro
 // Returns the destination's tie if switching it would disturb neither another destination nor the
 // air.
 fn Pool.switchable_tie(self, destination: DestinationId) -> TieId? {
-  tie = try @tie_feeding(destination)
+  tie = try @ties_feeding(destination).last()
   is_alone = @others_fed_by(tie, destination).is_empty()
   if is_alone and not @is_on_air(destination) { tie } else { none }
 }
@@ -532,26 +578,31 @@ fn Pool.others_fed_by(self, tie: TieId, destination: DestinationId) -> List<Dest
 
 // Keeping the links
 
-fn Pool.connect(edit self, source: SourceId, destination: DestinationId, through: TieId?) {
-  proved require @is_path(source, destination, through)
+fn Pool.connect(edit self, source: SourceId, destination: DestinationId, way: [TieId]) {
+  proved require @is_path(source, destination, way)
 
-  // Whoever else is on the tie shows this source, and whoever shows it in this frame is on the tie.
-  proved require every other: DestinationId {
-    if other != destination and through is some(tie) {
-      (@tie_feeding(other) == tie)
-        == (@source_at(other) == source and @frame_at(other) == @frame_at(destination))
+  // Whoever else is on these ties shows this source, and no tie beside them carries it.
+  proved require every tie in way {
+    every other: DestinationId {
+      if other != destination and @feeds(tie, other) { @source_at(other) == source }
     }
   }
 
-  claim @has_plant_of(old self)
-  claim @source_at(destination) == source and @tie_feeding(destination) == through
+  proved require every tie in way { not @goes_by_another_tie(source, tie) }
+
+  claim @has_plant_of(old self) and @has_route(source, destination, way)
   claim every other: DestinationId { other == destination or @is_undisturbed(other, old self) }
 
   @pictures.put(source, destination)
-  if through is some(tie) {
-    @feeds.put(tie, destination)
+  link(edit @first_ties, way.get(0), destination)
+  link(edit @second_ties, way.get(1), destination)
+}
+
+fn link(edit links: Groups<Tie, Destination>, tie: TieId?, destination: DestinationId) {
+  if tie is some(owner) {
+    links.put(owner, destination)
   } else {
-    _ = @feeds.remove_member(destination)
+    _ = links.remove_member(destination)
   }
 }
 
@@ -562,36 +613,55 @@ fn Pool.disconnect(edit self, destinations: [DestinationId]) {
     invariant @has_blacked_out(destinations[..at], old self)
 
     _ = @pictures.remove_member(destination)
-    _ = @feeds.remove_member(destination)
+    _ = @first_ties.remove_member(destination)
+    _ = @second_ties.remove_member(destination)
   }
 }
 
 // Terms for the claims
 
-spec fn Pool.frame_at(self, destination: DestinationId) -> FrameId? {
-  @destinations.get(destination)?.frame
+// The destination's ties, in order from its source.
+pub spec fn Pool.way_to(self, destination: DestinationId) -> [TieId] {
+  match (@first_ties.owner_of(destination), @second_ties.owner_of(destination)) {
+    (some(first), some(second)) => [first, second]
+    (some(first), none) => [first]
+    (none, _) => []
+  }
+}
+
+pub spec fn Pool.feeds(self, tie: TieId, destination: DestinationId) -> Bool {
+  @first_ties.owner_of(destination) == tie or @second_ties.owner_of(destination) == tie
 }
 
 pub spec fn Pool.runs(self, tie: TieId, from: FrameId, to: FrameId) -> Bool {
   @ties.get(tie) is some(ends) and ends.from == from and ends.to == to
 }
 
-// True if the tie runs from the source's frame to the destination's, or with no tie, if those are
-// the same frame.
-pub spec fn Pool.is_path(
-  self,
-  source: SourceId,
-  destination: DestinationId,
-  through: TieId?,
-) -> Bool {
-  from = @sources.get(source) else return false
-  to = @destinations.get(destination) else return false
-  tie = through else return from.frame == to.frame
-  @runs(tie, from.frame, to.frame)
+// True if these are two different ties between the same two frames.
+pub spec fn Pool.are_parallel(self, a: TieId?, b: TieId?) -> Bool {
+  one = a else return false
+  other = b else return false
+  one != other and @ties.get(one) is some(ends) and @runs(other, ends.from, ends.to)
+}
+
+// True if the ties are a way from the source's frame to the destination's, or with no tie, if those
+// are the same frame.
+pub spec fn Pool.is_path(self, source: SourceId, destination: DestinationId, way: [TieId]) -> Bool {
+  from = @sources.get(source)?.frame else return false
+  to = @destinations.get(destination)?.frame else return false
+  match way {
+    [] => from == to
+    [tie] => @runs(tie, from, to)
+    [first, second] => {
+      third = @ties.get(first)?.to else return false
+      from != to and @runs(first, from, third) and @runs(second, third, to)
+    }
+    else => false
+  }
 }
 
 pub spec fn Pool.feeds_nothing(self, tie: TieId) -> Bool {
-  every destination: DestinationId { @tie_feeding(destination) != tie }
+  every destination: DestinationId { not @feeds(tie, destination) }
 }
 
 // True if the equipment and the on-air marks are as they were.
@@ -628,16 +698,16 @@ pub spec fn gained_only<T>(now: IdMap<T>, before: IdMap<T>, added: Id<T>) -> Boo
 }
 
 pub spec fn Pool.is_dark(self, destination: DestinationId) -> Bool {
-  @source_at(destination) is none and @tie_feeding(destination) is none
+  @source_at(destination) is none and @way_to(destination).is_empty()
 }
 
 pub spec fn Pool.has_route(
   self,
   source: SourceId,
   destination: DestinationId,
-  through: TieId?,
+  way: [TieId],
 ) -> Bool {
-  @source_at(destination) == source and @tie_feeding(destination) == through
+  @source_at(destination) == source and @way_to(destination) == way
 }
 
 // True if the other pool has the same equipment in the same frames, and every route that this one
@@ -652,25 +722,18 @@ pub spec fn Pool.is_part_of(self, whole: Pool) -> Bool {
 }
 
 pub spec fn Pool.carries_another_source(self, tie: TieId, source: SourceId) -> Bool {
-  any fed: DestinationId { @tie_feeding(fed) == tie and @source_at(fed) != source }
+  any fed: DestinationId { @feeds(tie, fed) and @source_at(fed) != source }
 }
 
-// True if a tie other than `through` carries the source to the destination's frame.
-pub spec fn Pool.goes_by_another_tie(
-  self,
-  source: SourceId,
-  destination: DestinationId,
-  through: TieId?,
-) -> Bool {
-  any tie: TieId {
-    through != tie and @is_path(source, destination, tie) and @source_on(tie) == source
-  }
+// True if another tie between the same two frames carries the source.
+pub spec fn Pool.goes_by_another_tie(self, source: SourceId, tie: TieId) -> Bool {
+  any other: TieId { @are_parallel(tie, other) and @source_on(other) == source }
 }
 
-// True if the destination shows the source that it did before, by the same tie.
+// True if the destination shows the source that it did before, by the same ties.
 pub spec fn Pool.is_undisturbed(self, destination: DestinationId, before: Pool) -> Bool {
   @source_at(destination) == before.source_at(destination)
-    and @tie_feeding(destination) == before.tie_feeding(destination)
+    and @way_to(destination) == before.way_to(destination)
 }
 
 // True if these destinations are dark, and nothing else has changed.
@@ -682,8 +745,8 @@ pub spec fn Pool.has_blacked_out(self, dark: [DestinationId], before: Pool) -> B
 
 // True if the request can be met without the override.
 pub spec fn Pool.can_route(self, source: SourceId, destination: DestinationId) -> Bool {
-  @is_path(source, destination, none) or any tie: TieId {
-    @is_path(source, destination, tie)
+  @is_path(source, destination, []) or @source_at(destination) == source or any tie: TieId {
+    @is_path(source, destination, [tie])
       and (@source_on(tie) == source
         or @feeds_nothing(tie)
         or (@feeds_only(tie, destination) and not @is_on_air(destination)))
@@ -691,13 +754,13 @@ pub spec fn Pool.can_route(self, source: SourceId, destination: DestinationId) -
 }
 
 pub spec fn Pool.feeds_only(self, tie: TieId, destination: DestinationId) -> Bool {
-  every fed: DestinationId { (@tie_feeding(fed) == tie) == (fed == destination) }
+  every fed: DestinationId { @feeds(tie, fed) == (fed == destination) }
 }
 
 // True if the tie feeds no on-air destination, other than the one that's asking.
 pub spec fn Pool.spares_air(self, tie: TieId, asking: DestinationId) -> Bool {
   every fed: DestinationId {
-    if @tie_feeding(fed) == tie and @is_on_air(fed) { fed == asking }
+    if @feeds(tie, fed) and @is_on_air(fed) { fed == asking }
   }
 }
 
@@ -717,13 +780,13 @@ pub spec fn Pool.is_true_reason(
   sacrifice: TieId?,
 ) -> Bool {
   is_known = @sources.has(source) and @destinations.has(destination)
-  is_joined = any tie: TieId { @is_path(source, destination, tie) }
+  is_joined = any tie: TieId { @is_path(source, destination, [tie]) }
   match refusal {
     :unknown_source => not @sources.has(source)
     :unknown_destination => not @destinations.has(destination)
     :unsuitable_tie =>
-      is_known and sacrifice is not none and not @is_path(source, destination, sacrifice)
-    :frames_not_joined => is_known and not is_joined and not @is_path(source, destination, none)
+      is_known and sacrifice is some(named) and not @is_path(source, destination, [named])
+    :frames_not_joined => is_known and not is_joined and not @is_path(source, destination, [])
     :no_free_tie => is_joined and not @can_route(source, destination)
     :tie_within_one_frame | :unknown_frame => false
     :destination_has_another_route | :tie_has_another_source | :source_has_another_tie => false
@@ -739,15 +802,17 @@ pub spec fn Pool.has_routed(
   route: Route,
   before: Pool,
 ) -> Bool {
-  @has_plant_of(before) and @source_at(destination) == source and match route {
-    [] => @tie_feeding(destination) is none
-    [:reused(tie)] => @tie_feeding(destination) == tie and before.source_on(tie) == source
-    [:fresh(tie)] => @tie_feeding(destination) == tie and every other: TieId {
-      if before.is_path(source, destination, other) {
-        before.source_on(other) != source
-          and (before.feeds_nothing(tie) or not before.feeds_nothing(other))
+  @has_plant_of(before)
+    and @has_route(source, destination, route.map(leg => leg.tie()))
+    and every leg in route {
+      match leg {
+        :reused(tie) => before.source_on(tie) == source
+        :fresh(tie) => before.source_on(tie) != source and every other: TieId {
+          if before.are_parallel(tie, other) {
+            before.source_on(other) != source
+              and (before.feeds_nothing(tie) or not before.feeds_nothing(other))
+          }
+        }
       }
     }
-    else => false
-  }
 }

@@ -52,7 +52,7 @@ fn plant_with_ties(count: Size) -> Plant {
 test "a source in the destination's own frame needs no tie" {
   var Plant { pool, player, monitors, .. } = plant_with_ties(0)
   expect pool.route(player, monitors[0]) == []
-  expect pool.source_at(monitors[0]) == player and pool.tie_feeding(monitors[0]) is none
+  expect pool.source_at(monitors[0]) == player and pool.ties_feeding(monitors[0]) == []
 }
 
 test "a tie that carries the source is reused, even if an earlier one is free" {
@@ -94,7 +94,7 @@ test "with no free tie a request fails, and the destination keeps its picture" {
   for n in [0, 1] { _ = pool.route(cameras[0], monitors[n]) }
 
   expect pool.route(cameras[1], monitors[0]) fails :no_free_tie
-  expect pool.source_at(monitors[0]) == cameras[0] and pool.tie_feeding(monitors[0]) == ties[0]
+  expect pool.source_at(monitors[0]) == cameras[0] and pool.ties_feeding(monitors[0]) == [ties[0]]
 }
 
 test "with no free tie, a destination switches the tie that it has to itself only while off air" {
@@ -168,7 +168,7 @@ test "the override takes an on-air tie, and returns everyone who lost a picture"
   expect seizure == Seizure { route: [:fresh(ties[0])], lost: [monitors[0], monitors[2]] }
   expect pool.source_on(ties[0]) == cameras[1]
     and pool.destinations_fed_by(ties[0]) == [monitors[1]]
-  expect seizure.lost.all(lost => pool.source_at(lost) is none and pool.tie_feeding(lost) is none)
+  expect seizure.lost.all(lost => pool.source_at(lost) is none and pool.ties_feeding(lost) == [])
   expect pool.is_on_air(monitors[0])
 }
 
@@ -237,7 +237,7 @@ test "an unknown id is refused, and is linked to nothing" {
   expect pool.release(unknown()) fails :unknown_destination
   expect pool.set_on_air(unknown(), true) fails :unknown_destination
 
-  expect pool.source_at(unknown()) is none and pool.tie_feeding(unknown()) is none
+  expect pool.source_at(unknown()) is none and pool.ties_feeding(unknown()) == []
   expect pool.source_on(unknown()) is none and pool.destinations_fed_by(unknown()).is_empty()
   expect not pool.is_free(unknown()) and not pool.is_on_air(unknown())
 }
@@ -247,13 +247,13 @@ test "each refusal is put in its own words" {
   expect Refusal.all.map(refusal => "{refusal.name}: {refusal}") == [
     "no_free_tie: every tie between the two frames is in use",
     "frames_not_joined: no tie runs from the source's frame to the destination's",
-    "unsuitable_tie: that tie doesn't run from the source's frame to the destination's",
+    "unsuitable_tie: the ties named don't fit a way between the two frames",
     "tie_within_one_frame: a tie has to join two different frames",
     "unknown_frame: the pool has no such frame",
     "unknown_source: the pool has no such source",
     "unknown_destination: the pool has no such destination",
     "destination_has_another_route: the destination already has another route",
-    "tie_has_another_source: that tie carries another source",
-    "source_has_another_tie: another tie already carries the source to the destination's frame",
+    "tie_has_another_source: a tie that was named carries another source",
+    "source_has_another_tie: another tie already carries the source between the same two frames",
   ]
 }

@@ -26,15 +26,16 @@ fn call_everything(edit pool: Pool) {
   _ = pool.add_destination("MON 1", any_id())
   _ = pool.add_tie("TIE 1", from: any_id(), to: any_id())
   pool.set_on_air(any_id(), true)
-  pool.record(any_id(), any_id(), none)
-  pool.record(any_id(), any_id(), any_id())
+  pool.record(any_id(), any_id(), [])
+  pool.record(any_id(), any_id(), [any_id()])
+  pool.record(any_id(), any_id(), [any_id(), any_id()])
   for leg in pool.route(any_id(), any_id()) { _ = leg.tie() }
   _ = pool.seize(any_id(), any_id())
   _ = pool.seize(any_id(), any_id(), any_id())
   pool.release(any_id())
 
   _ = pool.source_at(any_id())
-  _ = pool.tie_feeding(any_id())
+  _ = pool.ties_feeding(any_id())
   _ = pool.is_on_air(any_id())
   _ = pool.source_on(any_id())
   _ = pool.destinations_fed_by(any_id())

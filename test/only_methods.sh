@@ -49,7 +49,7 @@ fi
 grep "other-route.*clear_tie > Pool.disconnect" "$scratch/refusal"
 
 expect_listed 'pub fn clear_tie(edit pool: Pool, tie: TieId) {
-  for fed in pool.feeds.remove_owner(tie) { _ = pool.pictures.remove_member(fed) }
+  for fed in pool.first_ties.remove_owner(tie) { _ = pool.pictures.remove_member(fed) }
 }'
 
 expect_listed 'pub fn clear_tie(edit pool: Pool, tie: TieId) fails Refusal {
@@ -59,5 +59,5 @@ expect_listed 'pub fn clear_tie(edit pool: Pool, tie: TieId) fails Refusal {
 expect_listed 'pub fn Pool.clear_ties_of(edit self, edit other: Pool) { other = copy self }'
 
 expect_listed 'pub fn Pool.clear_ties(take self) -> Pool {
-  Pool { ..self, pictures: Groups.new(), feeds: Groups.new() }
+  Pool { ..self, pictures: Groups.new(), first_ties: Groups.new() }
 }'

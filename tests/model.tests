@@ -12,7 +12,7 @@ type Step =
   | add_destination(Size)
   | add_tie(Size, Size)
   | route(Size, Size)
-  | record(Size, Size, Size?)
+  | record(Size, Size, List<Size>)
   | seize(Size, Size, Size?)
   | release(Size)
   | set_on_air(Size, Bool)
@@ -30,6 +30,7 @@ data Model {
   destination_frames: List<Int> = [],
   ties: List<ModelTie> = [],
   pictures: List<Int?> = [],
+  ways: List<List<Int>> = [],
   on_air: List<Bool> = [],
 }
 
@@ -42,12 +43,14 @@ fn Model.apply(edit self, step: Step) -> Answer {
     :add_destination(frame) => {
       @destination_frames.push(frame)
       @pictures.push(none)
+      @ways.push([])
       @on_air.push(false)
     }
     :add_tie(from, to) if from == to => return :refused(:tie_within_one_frame)
     :add_tie(from, to) => @ties.push(ModelTie { from, to })
     :route(source, destination) => return @request(source, destination, false, none)
-    :record(source, destination, named) => return @record(source, destination, named)
+    :record(source, destination, named) =>
+      return @record(source, destination, named.map(n => Int(n)))
     :seize(source, destination, named) => return @request(source, destination, true, named)
     :release(destination) => @let_go(destination)
     :set_on_air(destination, is_on_air) => @on_air[destination] = is_on_air
@@ -79,46 +82,47 @@ fn Model.request(
   for other in lost { @let_go(other) }
 
   @let_go(destination)
-  @pictures[destination] = source
-  for leg in legs {
-    @ties[leg.tie].source = source
-    @ties[leg.tie].fed.push(destination)
-  }
-
+  @connect(source, destination, legs.map(leg => leg.tie))
   answer
 }
 
-fn Model.record(edit self, source: Int, destination: Int, named: Int?) -> Answer {
-  if @pictures[destination] == source and @tie_feeding(destination) == named { return :done }
-
-  is_local = @source_frames[source] == @destination_frames[destination]
-  if named is none and not is_local { return :refused(:unsuitable_tie) }
-  if named is some(n) and not @joining(source, destination).has(n) {
-    return :refused(:unsuitable_tie)
-  }
-
+fn Model.record(edit self, source: Int, destination: Int, named: List<Int>) -> Answer {
+  if @pictures[destination] == source and @ways[destination] == named { return :done }
+  if not @ways_for(source, destination).has(named) { return :refused(:unsuitable_tie) }
   if @pictures[destination] is not none { return :refused(:destination_has_another_route) }
-  if named is some(n) {
+  for n in named {
     if @ties[n].source is some(carried) and carried != source {
       return :refused(:tie_has_another_source)
     }
-
-    for other, tie in @ties {
-      if other != n and tie.source == source and tie.to == @destination_frames[destination] {
-        return :refused(:source_has_another_tie)
-      }
-    }
-
-    @ties[n].source = source
-    @ties[n].fed.push(destination)
   }
 
-  @pictures[destination] = source
+  for n in named {
+    for other, tie in @ties {
+      is_parallel = other != n and tie.from == @ties[n].from and tie.to == @ties[n].to
+      if is_parallel and tie.source == source { return :refused(:source_has_another_tie) }
+    }
+  }
+
+  @connect(source, destination, named)
   :done
 }
 
-fn Model.tie_feeding(self, destination: Int) -> Int? {
-  @ties.find_where(tie => tie.fed.has(destination))
+// Lists every way for the request. Within one frame there's just one, which has no ties.
+fn Model.ways_for(self, source: Int, destination: Int) -> List<List<Int>> {
+  from = @source_frames[source]
+  to = @destination_frames[destination]
+  if from == to { return [[]] }
+
+  var ways = List<List<Int>>()
+  for n, first in @ties {
+    if first.from != from { continue }
+    if first.to == to { ways.push([n]) }
+    for m, second in @ties {
+      if second.from == first.to and second.to == to { ways.push([n, m]) }
+    }
+  }
+
+  ways
 }
 
 fn Model.joining(self, source: Int, destination: Int) -> List<Int> {
@@ -136,6 +140,10 @@ fn Model.decide(self, source: Int, destination: Int, is_override: Bool, named: I
   joining = @joining(source, destination)
   if named is some(n) and not joining.has(n) { return :refused(:unsuitable_tie) }
   if @source_frames[source] == @destination_frames[destination] { return :routed([], []) }
+  if @pictures[destination] == source {
+    return :routed(@ways[destination].map(tie => ModelLeg { tie, is_fresh: false }), [])
+  }
+
   if joining.is_empty() { return :refused(:frames_not_joined) }
   for n in joining {
     if @ties[n].source == source { return :routed([ModelLeg { tie: n, is_fresh: false }], []) }
@@ -167,8 +175,18 @@ fn Model.decide(self, source: Int, destination: Int, is_override: Bool, named: I
   :routed([ModelLeg { tie: taken, is_fresh: true }], lost)
 }
 
+fn Model.connect(edit self, source: Int, destination: Int, way: [Int]) {
+  @pictures[destination] = source
+  @ways[destination] = copy way
+  for n in way {
+    @ties[n].source = source
+    @ties[n].fed.push(destination)
+  }
+}
+
 fn Model.let_go(edit self, destination: Int) {
   @pictures[destination] = none
+  @ways[destination] = []
   for edit tie in @ties {
     tie.fed.retain(fed => fed != destination)
     if tie.fed.is_empty() { tie.source = none }
@@ -215,7 +233,9 @@ fn Real.answer(self, route: Route, lost: [DestinationId]) -> Answer {
   :routed(legs, lost.map(id => number_of(@destinations, id)).sorted())
 }
 
-fn number_of<T: Equal>(ids: [T], id: T) -> Int { ids.find(id) else panic("the pool made up an id") }
+fn number_of<T: Equal>(ids: [T], id: T) -> Size {
+  ids.find(id) else panic("the pool made up an id")
+}
 
 fn id_of<T>(ids: [Id<T>], number: Size) -> Id<T> { ids.get(number) else Id.from_number<T>(999_999) }
 
@@ -246,14 +266,13 @@ fn expect_same_state(real: Real, model: Model) {
   }
 
   for n, destination in real.destinations {
-    tie = model.tie_feeding(n)
-    expect real.pool.tie_feeding(destination) == tie.map(at => real.ties[at])
+    expect real.pool.ties_feeding(destination) == model.ways[n].map(at => real.ties[at])
     expect real.pool.source_at(destination) == model.pictures[n].map(at => real.sources[at])
     expect real.pool.is_on_air(destination) == model.on_air[n]
   }
 }
 
-// This plant is short of ties, so that requests compete. Nothing runs from frame 2 to frame 0.
+// This plant is short of ties, so that requests compete. No tie runs from frame 2 to frame 0.
 const source_frames = [0, 0, 0, 0, 1, 2, 2]
 const destination_frames = [1, 1, 1, 1, 1, 2, 0]
 const tie_ends = [(0, 1), (2, 1), (0, 1), (0, 2), (1, 0)]
@@ -285,8 +304,9 @@ test "the pool agrees with the model" (steps: List<Step>) {
   expect_agreement(small_plant() + steps.map(step => step.in_small_plant()))
 }
 
-fn tie_or_none(edit rng: random.Rng, count: Size) -> Size? {
-  if rng.below(4) == 0 { none } else { rng.below(count) }
+// Returns up to three ties for a record, and most often one or two.
+fn some_ties(edit rng: random.Rng, count: Size) -> List<Size> {
+  List.filled_by([0, 0, 1, 1, 1, 1, 1, 2, 2, 2, 2, 3][rng.below(12)], _ => rng.below(count))
 }
 
 // Generated runs are short, and seldom fill the ties.
@@ -300,7 +320,7 @@ test "the pool agrees with the model through a long, busy day" {
       1 => Step.set_on_air(destination, rng.below(2) == 0)
       2 => Step.seize(source, destination, rng.below(tie_ends.size))
       3 => Step.seize(source, destination, none)
-      4..=5 => Step.record(source, destination, tie_or_none(edit rng, tie_ends.size))
+      4..=5 => Step.record(source, destination, some_ties(edit rng, tie_ends.size))
       else => Step.route(source, destination)
     }
   })
@@ -328,7 +348,7 @@ fn growing_plant(seed: u64) -> List<Step> {
       16..=30 => Step.set_on_air(destination, rng.below(3) > 0)
       31..=32 => Step.seize(source, destination, rng.below(model.ties.size + 1))
       33..=40 => Step.seize(source, destination, none)
-      41..=50 => Step.record(source, destination, tie_or_none(edit rng, model.ties.size + 1))
+      41..=50 => Step.record(source, destination, some_ties(edit rng, model.ties.size + 1))
       else => Step.route(source, destination)
     }
 
@@ -354,8 +374,8 @@ fn Real.restarted(self, edit rng: random.Rng) -> Real {
   for n, destination in @destinations {
     if @pool.is_on_air(destination) { live.push(:set_on_air(n, true)) }
     if @pool.source_at(destination) is some(source) {
-      tie = @pool.tie_feeding(destination).map(id => number_of(@ties, id))
-      live.push(:record(number_of(@sources, source), n, tie))
+      ties = @pool.ties_feeding(destination).map(id => number_of(@ties, id))
+      live.push(:record(number_of(@sources, source), n, ties))
     }
   }
 

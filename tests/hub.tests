@@ -1,0 +1,88 @@
+// Routes that pass through a third frame.
+import idmap { Id }
+import tielines { DestinationId, FrameId, Pool, SourceId, Tie, TieId }
+
+// UP 1 and UP 2 run from Studio to Hub, and DOWN 1 and DOWN 2 from Hub to Control. Every source but
+// BARS is in Studio, and every destination but REC is in Control. Those two are in Hub, and PROGRAM
+// is on air.
+data Plant {
+  pool: Pool,
+  studio: FrameId,
+  hub: FrameId,
+  control: FrameId,
+  up_1: TieId,
+  up_2: TieId,
+  down_1: TieId,
+  down_2: TieId,
+  cam_4: SourceId,
+  news: SourceId,
+  clock: SourceId,
+  bars: SourceId,
+  rec: DestinationId,
+  program: DestinationId,
+  mon_1: DestinationId,
+  mon_2: DestinationId,
+}
+
+fn Plant.new() -> Plant {
+  var pool = Pool.new()
+  studio = pool.add_frame("Studio")
+  hub = pool.add_frame("Hub")
+  control = pool.add_frame("Control")
+  program = pool.add_destination("PROGRAM", control)
+  pool.set_on_air(program, true)
+  Plant {
+    studio,
+    hub,
+    control,
+    up_1: pool.add_tie("UP 1", from: studio, to: hub),
+    up_2: pool.add_tie("UP 2", from: studio, to: hub),
+    down_1: pool.add_tie("DOWN 1", from: hub, to: control),
+    down_2: pool.add_tie("DOWN 2", from: hub, to: control),
+    cam_4: pool.add_source("CAM 4", studio),
+    news: pool.add_source("NEWS", studio),
+    clock: pool.add_source("CLOCK", studio),
+    bars: pool.add_source("BARS", hub),
+    rec: pool.add_destination("REC", hub),
+    program,
+    mon_1: pool.add_destination("MON 1", control),
+    mon_2: pool.add_destination("MON 2", control),
+    pool,
+  }
+}
+
+test "a record's ties have to form a way, and agree with what the ties carry" {
+  var Plant { pool, up_1, up_2, down_1, down_2, cam_4, news, rec, program, mon_1, .. } = Plant.new()
+  pool.record(cam_4, program, [up_2, down_1])
+  expect pool.ties_feeding(program) == [up_2, down_1]
+
+  expect pool.record(news, mon_1, [down_2, up_1]) fails :unsuitable_tie
+  expect pool.record(news, mon_1, [up_1]) fails :unsuitable_tie
+  expect pool.record(news, mon_1, [up_1, down_1]) fails :tie_has_another_source
+  expect pool.record(news, mon_1, [up_2, down_2]) fails :tie_has_another_source
+  expect pool.record(cam_4, mon_1, [up_1, down_2]) fails :source_has_another_tie
+  expect pool.record(cam_4, mon_1, [up_2, down_2]) fails :source_has_another_tie
+  expect pool.is_free(up_1) and pool.is_free(down_2) and pool.source_at(mon_1) is none
+
+  expect pool.record(cam_4, program, [up_2, down_1]) succeeds
+  expect pool.record(cam_4, program, [up_2, down_2]) fails :destination_has_another_route
+  expect pool.route(cam_4, rec) == [:reused(up_2)]
+}
+
+test "a record can't name three ties, an unknown one, or two that come back to its frame" {
+  var Plant { pool, hub, control, up_1, down_1, cam_4, bars, rec, mon_1, .. } = Plant.new()
+  back = pool.add_tie("BACK", from: control, to: hub)
+  expect pool.record(cam_4, rec, [up_1, down_1, back]) fails :unsuitable_tie
+  expect pool.record(bars, rec, [down_1, back]) fails :unsuitable_tie
+
+  unknown = Id.from_number<Tie>(999)
+  expect pool.record(cam_4, mon_1, [unknown, down_1]) fails :unsuitable_tie
+  expect pool.record(cam_4, mon_1, [up_1, unknown]) fails :unsuitable_tie
+}
+
+test "a second tie's other source is reported before a tie beside the first" {
+  var Plant { pool, up_1, up_2, down_1, cam_4, bars, rec, program, mon_1, .. } = Plant.new()
+  pool.record(cam_4, rec, [up_1])
+  pool.record(bars, program, [down_1])
+  expect pool.record(cam_4, mon_1, [up_2, down_1]) fails :tie_has_another_source
+}
