@@ -45,8 +45,8 @@ pub data Seizure { route: Route, lost: List<DestinationId> }
 
 // Why a call was refused. A refused call changes nothing.
 pub table Refusal               | message: Str {
-  no_free_tie                   | "every tie between the two frames is in use"
-  frames_not_joined             | "no tie runs from the source's frame to the destination's"
+  no_free_tie                   | "every way between the two frames needs a tie that's in use"
+  frames_not_joined             | "no way of one or two ties runs from the source's frame to the destination's"
   unsuitable_tie                | "the ties named don't fit a way between the two frames"
   tie_within_one_frame          | "a tie has to join two different frames"
   unknown_frame                 | "the pool has no such frame"
@@ -289,10 +289,9 @@ pub fn Pool.set_on_air(edit self, destination: DestinationId, is_on_air: Bool) f
   @destinations.at(destination).is_on_air = is_on_air
 }
 
-// Routes the source to the destination, in place of whatever it showed. It reuses a tie that
-// already carries the source to that frame, and otherwise takes a free one. If none is free, an
-// off-air destination switches the tie that it has to itself. If it fails, the destination keeps
-// its picture.
+// Routes the source to the destination, in place of whatever it showed. It may use a tie that
+// carries the source, a free one, or one that the destination has to itself while off air, and it
+// takes the way that switches the fewest. If it fails, the destination keeps its picture.
 pub fn Pool.route(edit self, source: SourceId, destination: DestinationId) -> Route fails Refusal {
   claim succeeds == (old self).can_route(source, destination)
   claim if fails { identical(self, old self) }
@@ -301,6 +300,16 @@ pub fn Pool.route(edit self, source: SourceId, destination: DestinationId) -> Ro
   }
 
   claim if succeeds { @has_routed(source, destination, result, old self) }
+
+  // No way that it may use switches fewer ties, or as few and is shorter, or is as short and
+  // switches fewer that are in use.
+  claim if succeeds and (old self).source_at(destination) != source {
+    every way: List<TieId> {
+      if (old self).is_open(source, destination, way) {
+        (old self).effort(@way_to(destination), source) <= (old self).effort(way, source)
+      }
+    }
+  }
 
   // Asking again for the same source moves nothing.
   claim if (old self).source_at(destination) == source {
@@ -312,11 +321,12 @@ pub fn Pool.route(edit self, source: SourceId, destination: DestinationId) -> Ro
   // Nobody else's picture is touched.
   claim every other: DestinationId { other == destination or @is_undisturbed(other, old self) }
 
-  route = @harmless_route(source, destination) else {
+  way = @best_way(source, destination) else {
     fail if @ties_for(source, destination).is_empty() { :frames_not_joined } else { :no_free_tie }
   }
 
-  @connect(source, destination, route.map(leg => leg.tie()))
+  route = @route_by(way, source)
+  @connect(source, destination, way)
   route
 }
 
@@ -337,7 +347,7 @@ pub fn Pool.record(edit self, source: SourceId, destination: DestinationId, thro
   } else if any tie in through { (old self).carries_another_source(tie, source) } {
     fails :tie_has_another_source
   } else if any tie in through { (old self).goes_by_another_tie(source, tie) } {
-    fails :source_has_another_tie and (through.size == 2 or @can_route(source, destination))
+    fails :source_has_another_tie and @can_route(source, destination)
   } else {
     succeeds
   }
@@ -456,11 +466,13 @@ pub restricted fn Pool.seize(
     }
   }
 
-  harmless = @harmless_route(source, destination)
-  ties = @ties_for(source, destination)
+  harmless = @best_way(source, destination)
+  (from, to) = @frames_of(source, destination)
+  ties = @ties_between(from, to)
   if sacrifice is some(named) and not ties.has(named) { fail :unsuitable_tie }
-  if harmless is some(route) {
-    @connect(source, destination, route.map(leg => leg.tie()))
+  if harmless is some(way) {
+    route = @route_by(way, source)
+    @connect(source, destination, way)
     return Seizure { route, lost: [] }
   }
 
@@ -471,20 +483,31 @@ pub restricted fn Pool.seize(
   Seizure { route: [:fresh(tie)], lost }
 }
 
-// Choosing a tie
+// Choosing a way
 
-// Returns the ties that could take the source to the destination, whether or not they're in use, in
-// the order they were added.
+// Returns the ties that are on any way from the source to the destination, whether or not they're
+// in use, in the order they were added.
 pub fn Pool.ties_for(self, source: SourceId, destination: DestinationId) -> List<TieId>
     fails Refusal {
   claim succeeds == (@sources.has(source) and @destinations.has(destination))
   claim if fails refusal { @is_true_reason(refusal, source, destination, none) }
   claim if succeeds {
-    every tie: TieId { result.has(tie) == @is_path(source, destination, [tie]) }
+    result.all_distinct(tie => tie)
+      and every tie: TieId { result.has(tie) == @is_on_a_way(source, destination, tie) }
   }
 
   (from, to) = @frames_of(source, destination)
-  copy @ties_between(from, to)
+  if from == to { return [] }
+
+  @ties.ids().filter(tie => {
+    // `at` would leave a guard, which a caller's `must not panic` rejects.
+    ends = @ties.get(tie) else return false
+    if ends.from == from {
+      ends.to == to or not @ties_between(ends.to, to).is_empty()
+    } else {
+      ends.to == to and not @ties_between(from, ends.from).is_empty()
+    }
+  })
 }
 
 // Returns the ties that run straight from one frame to the other, in the order they were added.
@@ -523,29 +546,52 @@ fn Pool.is_carried_beside(self, source: SourceId, tie: TieId) -> Bool {
   @ties_between(ends.from, ends.to).any(other => other != tie and @source_on(other) == source)
 }
 
-// Returns a route that needs no override, or none if there's no tie for one.
-fn Pool.harmless_route(self, source: SourceId, destination: DestinationId) -> Route? fails Refusal {
-  claim if succeeds { (result is not none) == @can_route(source, destination) }
-
+// Returns the way that a request should take, or none if there's none that it may use.
+fn Pool.best_way(self, source: SourceId, destination: DestinationId) -> List<TieId>? fails Refusal {
   (from, to) = @frames_of(source, destination)
   if from == to { return [] }
-  if @source_at(destination) == source {
-    return @ties_feeding(destination).map(tie => Leg.reused(tie))
+  if @source_at(destination) == source { return @ties_feeding(destination) }
+
+  var ways = @contenders(from, to, source, destination).map(tie => List.filled(1, tie))
+  for third in @frames.ids() {
+    seconds = @contenders(third, to, source, destination)
+    for first in @contenders(from, third, source, destination) {
+      for second in seconds { ways.push([first, second]) }
+    }
   }
 
-  ties = @ties_for(source, destination)
-  if ties.first_where(tie => @source_on(tie) == source) is some(tie) { return [:reused(tie)] }
-  if ties.first_where(tie => @is_free(tie)) is some(tie) { return [:fresh(tie)] }
-  if @switchable_tie(destination) is some(tie) and ties.has(tie) { return [:fresh(tie)] }
-  none
+  ways.min_by(way => (@work(way, source), way.map(tie => @ties.position_of(tie))))
 }
 
-// Returns the destination's tie if switching it would disturb neither another destination nor the
-// air.
-fn Pool.switchable_tie(self, destination: DestinationId) -> TieId? {
-  tie = try @ties_feeding(destination).last()
-  is_alone = @others_fed_by(tie, destination).is_empty()
-  if is_alone and not @is_on_air(destination) { tie } else { none }
+// Returns the ties between two frames that the best way might use. One that carries the source
+// beats all the rest, and so does the first free one otherwise, which keeps the ways to compare
+// few.
+fn Pool.contenders(
+  self,
+  from: FrameId,
+  to: FrameId,
+  source: SourceId,
+  destination: DestinationId,
+) -> List<TieId> {
+  ties = @ties_between(from, to)
+  if ties.first_where(tie => @source_on(tie) == source) is some(tie) { return [tie] }
+  if ties.first_where(tie => @is_free(tie)) is some(tie) { return [tie] }
+  ties.filter(tie => @may_switch(tie, destination))
+}
+
+// True if switching the tie would disturb neither another destination nor the air.
+fn Pool.may_switch(self, tie: TieId, destination: DestinationId) -> Bool {
+  @destinations_fed_by(tie) == [destination] and not @is_on_air(destination)
+}
+
+// Counts the ties that the way would switch, all of its ties, and those switched while in use.
+fn Pool.work(self, way: [TieId], source: SourceId) -> (Int, Int, Int) {
+  switched = way.filter(tie => @source_on(tie) != source)
+  (switched.size, way.size, switched.count(tie => not @is_free(tie)))
+}
+
+fn Pool.route_by(self, way: [TieId], source: SourceId) -> Route {
+  way.map(tie => if @source_on(tie) == source { Leg.reused(tie) } else { Leg.fresh(tie) })
 }
 
 fn Pool.least_harmful(self, ties: [TieId], destination: DestinationId) -> TieId? {
@@ -660,6 +706,17 @@ pub spec fn Pool.is_path(self, source: SourceId, destination: DestinationId, way
   }
 }
 
+pub spec fn Pool.is_on_a_way(
+  self,
+  source: SourceId,
+  destination: DestinationId,
+  tie: TieId,
+) -> Bool {
+  @is_path(source, destination, [tie]) or any other: TieId {
+    @is_path(source, destination, [tie, other]) or @is_path(source, destination, [other, tie])
+  }
+}
+
 pub spec fn Pool.feeds_nothing(self, tie: TieId) -> Bool {
   every destination: DestinationId { not @feeds(tie, destination) }
 }
@@ -745,12 +802,22 @@ pub spec fn Pool.has_blacked_out(self, dark: [DestinationId], before: Pool) -> B
 
 // True if the request can be met without the override.
 pub spec fn Pool.can_route(self, source: SourceId, destination: DestinationId) -> Bool {
-  @is_path(source, destination, []) or @source_at(destination) == source or any tie: TieId {
-    @is_path(source, destination, [tie])
-      and (@source_on(tie) == source
-        or @feeds_nothing(tie)
-        or (@feeds_only(tie, destination) and not @is_on_air(destination)))
+  any way: List<TieId> { @is_open(source, destination, way) }
+}
+
+// True if an ordinary request may take this way.
+pub spec fn Pool.is_open(self, source: SourceId, destination: DestinationId, way: [TieId]) -> Bool {
+  @is_path(source, destination, way) and every tie in way {
+    @source_on(tie) == source
+      or @feeds_nothing(tie)
+      or (@feeds_only(tie, destination) and not @is_on_air(destination))
   }
+}
+
+// How many of the way's ties don't carry the source, how many it has, and how many carry another.
+pub spec fn Pool.effort(self, way: [TieId], source: SourceId) -> (Int, Int, Int) {
+  switched = way.count(tie => @source_on(tie) != source)
+  (switched, way.size, way.count(tie => @carries_another_source(tie, source)))
 }
 
 pub spec fn Pool.feeds_only(self, tie: TieId, destination: DestinationId) -> Bool {
@@ -780,13 +847,13 @@ pub spec fn Pool.is_true_reason(
   sacrifice: TieId?,
 ) -> Bool {
   is_known = @sources.has(source) and @destinations.has(destination)
-  is_joined = any tie: TieId { @is_path(source, destination, [tie]) }
+  is_joined = any way: List<TieId> { @is_path(source, destination, way) }
   match refusal {
     :unknown_source => not @sources.has(source)
     :unknown_destination => not @destinations.has(destination)
     :unsuitable_tie =>
       is_known and sacrifice is some(named) and not @is_path(source, destination, [named])
-    :frames_not_joined => is_known and not is_joined and not @is_path(source, destination, [])
+    :frames_not_joined => is_known and not is_joined
     :no_free_tie => is_joined and not @can_route(source, destination)
     :tie_within_one_frame | :unknown_frame => false
     :destination_has_another_route | :tie_has_another_source | :source_has_another_tie => false

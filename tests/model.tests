@@ -144,22 +144,16 @@ fn Model.decide(self, source: Int, destination: Int, is_override: Bool, named: I
     return :routed(@ways[destination].map(tie => ModelLeg { tie, is_fresh: false }), [])
   }
 
-  if joining.is_empty() { return :refused(:frames_not_joined) }
-  for n in joining {
-    if @ties[n].source == source { return :routed([ModelLeg { tie: n, is_fresh: false }], []) }
-  }
+  ways = @ways_for(source, destination)
+  if ways.is_empty() { return :refused(:frames_not_joined) }
 
-  for n in joining {
-    if @ties[n].source is none { return :routed([ModelLeg { tie: n, is_fresh: true }], []) }
-  }
-
-  for n in joining {
-    if @ties[n].fed == [destination] and not @on_air[destination] {
-      return :routed([ModelLeg { tie: n, is_fresh: true }], [])
-    }
+  open = ways.filter(way => way.all(n => @may_use(n, source, destination)))
+  if open.min_by(way => @rank(way, source)) is some(way) {
+    return :routed(way.map(tie => ModelLeg { tie, is_fresh: @ties[tie].source != source }), [])
   }
 
   if not is_override { return :refused(:no_free_tie) }
+  if joining.is_empty() { return :refused(:frames_not_joined) }
 
   // One on-air destination outweighs all of the plant's others.
   heavy = @pictures.size
@@ -173,6 +167,23 @@ fn Model.decide(self, source: Int, destination: Int, is_override: Bool, named: I
   taken = named else best
   lost = @ties[taken].fed.filter(fed => fed != destination).sorted()
   :routed([ModelLeg { tie: taken, is_fresh: true }], lost)
+}
+
+fn Model.may_use(self, n: Int, source: Int, destination: Int) -> Bool {
+  tie = @ties[n]
+  is_own = tie.fed == [destination] and not @on_air[destination]
+  tie.source == source or tie.source is none or is_own
+}
+
+// An ordinary request's order of ways, lowest first.
+fn Model.rank(self, way: [Int], source: Int) -> List<Int> {
+  switched = way.count(n => @ties[n].source != source)
+  in_use = way.count(n => @ties[n].source is some(carried) and carried != source)
+  [switched, way.size, in_use, way[0], way[way.size - 1]]
+}
+
+fn Model.ties_for(self, source: Int, destination: Int) -> List<Int> {
+  Set.of(@ways_for(source, destination).flat_map(way => way)).keys().sorted()
 }
 
 fn Model.connect(edit self, source: Int, destination: Int, way: [Int]) {
@@ -249,7 +260,7 @@ fn expect_agreement(steps: [Step]) {
 
     if step is :route(source, destination) and model.refusal_of_ids(step) is none {
       ties = real.pool.ties_for(real.sources[source], real.destinations[destination])
-      expect ties == model.joining(source, destination).map(n => real.ties[n])
+      expect ties == model.ties_for(source, destination).map(n => real.ties[n])
     }
   }
 }
