@@ -296,7 +296,7 @@ pub fn Pool.route(edit self, source: SourceId, destination: DestinationId) -> Ro
   claim succeeds == (old self).can_route(source, destination)
   claim if fails { identical(self, old self) }
   claim if fails refusal {
-    (old self).is_true_reason(refusal, source, destination, none)
+    (old self).is_true_reason(refusal, source, destination, :ordinary)
   }
 
   claim if succeeds { @has_routed(source, destination, result, old self) }
@@ -305,7 +305,7 @@ pub fn Pool.route(edit self, source: SourceId, destination: DestinationId) -> Ro
   // switches fewer that are in use.
   claim if succeeds and (old self).source_at(destination) != source {
     every way: List<TieId> {
-      if (old self).is_open(source, destination, way) {
+      if (old self).is_open(source, destination, way, :ordinary) {
         (old self).effort(@way_to(destination), source) <= (old self).effort(way, source)
       }
     }
@@ -321,10 +321,7 @@ pub fn Pool.route(edit self, source: SourceId, destination: DestinationId) -> Ro
   // Nobody else's picture is touched.
   claim every other: DestinationId { other == destination or @is_undisturbed(other, old self) }
 
-  way = @best_way(source, destination) else {
-    fail if @ties_for(source, destination).is_empty() { :frames_not_joined } else { :no_free_tie }
-  }
-
+  way = @best_way(source, destination, :ordinary) else fail @shortage(source, destination)
   route = @route_by(way, source)
   @connect(source, destination, way)
   route
@@ -398,28 +395,28 @@ pub fn Pool.release(edit self, destination: DestinationId) fails Refusal {
 }
 
 // The emergency override. It does what `route` would, but where that finds no free tie, it takes
-// one that's in use, even if it feeds the air. That's `sacrifice` if the caller names one, and
-// otherwise the tie that blacks out the fewest on-air destinations, and then the fewest in all.
+// ties that are in use, even if they feed the air. It takes the way that blacks out the fewest
+// on-air destinations, and then the fewest in all. If the caller names one or two to sacrifice, it
+// may use only those and what `route` may.
 pub restricted fn Pool.seize(
   edit self,
   source: SourceId,
   destination: DestinationId,
   sacrifice: TieId? = none,
+  second_sacrifice: TieId? = none,
 ) -> Seizure fails Refusal {
   weakens "A destination that's on air may lose its picture."
 
-  // It works whenever there's a path, however busy the ties are.
+  spec allowed = Reach.override(sacrifice, second_sacrifice)
+
+  // With no tie named, every way is open to it, however busy the ties are.
   claim succeeds
-    == if sacrifice is some(named) {
-      (old self).is_path(source, destination, [named])
-    } else {
-      (old self).is_path(source, destination, [])
-        or any tie: TieId { (old self).is_path(source, destination, [tie]) }
-    }
+    == ((old self).is_suitable(source, destination, allowed)
+      and any way: List<TieId> { (old self).is_open(source, destination, way, allowed) })
 
   claim if fails { identical(self, old self) }
   claim if fails refusal {
-    (old self).is_true_reason(refusal, source, destination, sacrifice)
+    (old self).is_true_reason(refusal, source, destination, allowed)
   }
 
   claim if succeeds { @has_routed(source, destination, result.route, old self) }
@@ -434,63 +431,67 @@ pub restricted fn Pool.seize(
 
   claim if succeeds { result.lost.all_distinct(lost => lost) }
 
-  // Nobody loses a picture for nothing, or unless they were on the tie that was taken.
+  // Nobody loses a picture for nothing, or unless they were on a tie that was switched.
   claim if succeeds and (old self).can_route(source, destination) { result.lost.is_empty() }
   claim if succeeds {
     every lost in result.lost {
-      any tie in @way_to(destination) { (old self).feeds(tie, lost) }
+      (old self).blacks_out(@way_to(destination), source, destination, lost)
     }
   }
 
-  claim if succeeds and sacrifice is some(named) and not (old self).can_route(source, destination) {
-    @way_to(destination) == [named]
+  // It takes no tie that's forbidden to an ordinary request, but those that were named, if any
+  // were.
+  claim if succeeds {
+    (old self).is_open(source, destination, @way_to(destination), allowed)
   }
 
-  // Left to choose, it spares the air if any tie allows that.
-  claim if succeeds and sacrifice is none {
-    every tie: TieId {
-      if (old self).is_path(source, destination, [tie])
-          and (old self).spares_air(tie, destination) {
+  // It spares the air if any way that it may use allows that.
+  claim if succeeds {
+    every way: List<TieId> {
+      if (old self).is_open(source, destination, way, allowed)
+          and (old self).spares_air(way, source, destination) {
         every lost in result.lost { not (old self).is_on_air(lost) }
       }
     }
   }
 
-  // No tie would black out fewer on-air destinations, or as few of those and fewer in all.
-  claim if succeeds and sacrifice is none {
+  // No such way would black out fewer on-air destinations, or as few of those and fewer in all.
+  claim if succeeds {
     on_air = result.lost.count(lost => (old self).is_on_air(lost))
-    every tie: TieId {
-      if (old self).is_path(source, destination, [tie]) {
-        (on_air, result.lost.size) <= (old self).toll(tie, destination)
+    every way: List<TieId> {
+      if (old self).is_open(source, destination, way, allowed) {
+        (on_air, result.lost.size) <= (old self).toll(way, source, destination)
       }
     }
   }
 
-  harmless = @best_way(source, destination)
-  (from, to) = @frames_of(source, destination)
-  ties = @ties_between(from, to)
-  if sacrifice is some(named) and not ties.has(named) { fail :unsuitable_tie }
-  if harmless is some(way) {
-    route = @route_by(way, source)
-    @connect(source, destination, way)
-    return Seizure { route, lost: [] }
+  harmless = @best_way(source, destination, :ordinary)
+  for named in [sacrifice, second_sacrifice] {
+    if named is some(tie) and not @ties_for(source, destination).has(tie) { fail :unsuitable_tie }
   }
 
-  tie = sacrifice else @least_harmful(ties, destination) else fail :frames_not_joined
-  lost = @others_fed_by(tie, destination)
+  reach = Reach.override(sacrifice, second_sacrifice)
+  way = harmless else @best_way(source, destination, reach) else fail @shortage(source, destination)
+  route = @route_by(way, source)
+  lost = @blacked_out_by(way, source, destination)
   @disconnect(lost)
-  @connect(source, destination, [tie])
-  Seizure { route: [:fresh(tie)], lost }
+  @connect(source, destination, way)
+  Seizure { route, lost }
 }
 
 // Choosing a way
+
+// Which ties a request may switch, besides a free one, or its destination's own while off air.
+pub type Reach =
+  | ordinary                  // None.
+  | override(TieId?, TieId?)  // Those that are named, or any tie if neither is.
 
 // Returns the ties that are on any way from the source to the destination, whether or not they're
 // in use, in the order they were added.
 pub fn Pool.ties_for(self, source: SourceId, destination: DestinationId) -> List<TieId>
     fails Refusal {
   claim succeeds == (@sources.has(source) and @destinations.has(destination))
-  claim if fails refusal { @is_true_reason(refusal, source, destination, none) }
+  claim if fails refusal { @is_true_reason(refusal, source, destination, :ordinary) }
   claim if succeeds {
     result.all_distinct(tie => tie)
       and every tie: TieId { result.has(tie) == @is_on_a_way(source, destination, tie) }
@@ -546,21 +547,30 @@ fn Pool.is_carried_beside(self, source: SourceId, tie: TieId) -> Bool {
   @ties_between(ends.from, ends.to).any(other => other != tie and @source_on(other) == source)
 }
 
+// Returns why a request has no way that it may use.
+fn Pool.shortage(self, source: SourceId, destination: DestinationId) -> Refusal fails Refusal {
+  if @ties_for(source, destination).is_empty() { :frames_not_joined } else { :no_free_tie }
+}
+
 // Returns the way that a request should take, or none if there's none that it may use.
-fn Pool.best_way(self, source: SourceId, destination: DestinationId) -> List<TieId>? fails Refusal {
+fn Pool.best_way(self, source: SourceId, destination: DestinationId, reach: Reach) -> List<TieId>?
+    fails Refusal {
   (from, to) = @frames_of(source, destination)
   if from == to { return [] }
   if @source_at(destination) == source { return @ties_feeding(destination) }
 
-  var ways = @contenders(from, to, source, destination).map(tie => List.filled(1, tie))
+  var ways = @contenders(from, to, source, destination, reach).map(tie => List.filled(1, tie))
   for third in @frames.ids() {
-    seconds = @contenders(third, to, source, destination)
-    for first in @contenders(from, third, source, destination) {
+    seconds = @contenders(third, to, source, destination, reach)
+    for first in @contenders(from, third, source, destination, reach) {
       for second in seconds { ways.push([first, second]) }
     }
   }
 
-  ways.min_by(way => (@work(way, source), way.map(tie => @ties.position_of(tie))))
+  ways.min_by(way => {
+    order_added = way.map(tie => @ties.position_of(tie))
+    (@harm(way, source, destination), @work(way, source), order_added)
+  })
 }
 
 // Returns the ties between two frames that the best way might use. One that carries the source
@@ -572,16 +582,53 @@ fn Pool.contenders(
   to: FrameId,
   source: SourceId,
   destination: DestinationId,
+  reach: Reach,
 ) -> List<TieId> {
   ties = @ties_between(from, to)
   if ties.first_where(tie => @source_on(tie) == source) is some(tie) { return [tie] }
   if ties.first_where(tie => @is_free(tie)) is some(tie) { return [tie] }
-  ties.filter(tie => @may_switch(tie, destination))
+  ties.filter(tie => @may_switch(tie, destination, reach))
 }
 
-// True if switching the tie would disturb neither another destination nor the air.
-fn Pool.may_switch(self, tie: TieId, destination: DestinationId) -> Bool {
-  @destinations_fed_by(tie) == [destination] and not @is_on_air(destination)
+// True if the request may switch this tie, which is in use.
+fn Pool.may_switch(self, tie: TieId, destination: DestinationId, reach: Reach) -> Bool {
+  if @destinations_fed_by(tie) == [destination] and not @is_on_air(destination) { return true }
+
+  match reach {
+    :ordinary => false
+    :override(none, none) => true
+    :override(a, b) => a == tie or b == tie
+  }
+}
+
+// Counts the on-air destinations that taking the way would black out, and then all of them.
+fn Pool.harm(self, way: [TieId], source: SourceId, destination: DestinationId) -> (Int, Int) {
+  lost = @blacked_out_by(way, source, destination)
+  (lost.count(each => @is_on_air(each)), lost.size)
+}
+
+// Returns the other destinations on the ties that the way would switch, each once.
+fn Pool.blacked_out_by(
+  self,
+  way: [TieId],
+  source: SourceId,
+  destination: DestinationId,
+) -> List<DestinationId> {
+  first = way.get(0) else return []
+  lost = @displaced_from(first, source, destination)
+  second = way.get(1) else return lost
+  lost
+    + @displaced_from(second, source, destination).filter(fed => @first_ties.owner_of(fed) != first)
+}
+
+fn Pool.displaced_from(
+  self,
+  tie: TieId,
+  source: SourceId,
+  destination: DestinationId,
+) -> List<DestinationId> {
+  if @source_on(tie) == source { return [] }
+  @destinations_fed_by(tie).filter(fed => fed != destination)
 }
 
 // Counts the ties that the way would switch, all of its ties, and those switched while in use.
@@ -592,34 +639,6 @@ fn Pool.work(self, way: [TieId], source: SourceId) -> (Int, Int, Int) {
 
 fn Pool.route_by(self, way: [TieId], source: SourceId) -> Route {
   way.map(tie => if @source_on(tie) == source { Leg.reused(tie) } else { Leg.fresh(tie) })
-}
-
-fn Pool.least_harmful(self, ties: [TieId], destination: DestinationId) -> TieId? {
-  claim (result is none) == ties.is_empty()
-  claim if result is some(chosen) {
-    ties.has(chosen) and every tie in ties {
-      if @spares_air(tie, destination) { @spares_air(chosen, destination) }
-    }
-  }
-
-  claim if result is some(chosen) {
-    every tie in ties { @toll(chosen, destination) <= @toll(tie, destination) }
-  }
-
-  ties.min_by(tie => @harm(tie, destination))
-}
-
-// Counts the on-air destinations that seizing the tie would black out, and then all of them.
-fn Pool.harm(self, tie: TieId, destination: DestinationId) -> (Int, Int) {
-  claim result.0 >= 0 and (result.0 == 0) == @spares_air(tie, destination)
-  claim result == @toll(tie, destination)
-
-  others = @others_fed_by(tie, destination)
-  (others.count(other => @is_on_air(other)), others.size)
-}
-
-fn Pool.others_fed_by(self, tie: TieId, destination: DestinationId) -> List<DestinationId> {
-  @destinations_fed_by(tie).filter(fed => fed != destination)
 }
 
 // Keeping the links
@@ -802,15 +821,48 @@ pub spec fn Pool.has_blacked_out(self, dark: [DestinationId], before: Pool) -> B
 
 // True if the request can be met without the override.
 pub spec fn Pool.can_route(self, source: SourceId, destination: DestinationId) -> Bool {
-  any way: List<TieId> { @is_open(source, destination, way) }
+  any way: List<TieId> { @is_open(source, destination, way, :ordinary) }
 }
 
-// True if an ordinary request may take this way.
-pub spec fn Pool.is_open(self, source: SourceId, destination: DestinationId, way: [TieId]) -> Bool {
-  @is_path(source, destination, way) and every tie in way {
-    @source_on(tie) == source
-      or @feeds_nothing(tie)
-      or (@feeds_only(tie, destination) and not @is_on_air(destination))
+// True if a request with this reach may take this way.
+pub spec fn Pool.is_open(
+  self,
+  source: SourceId,
+  destination: DestinationId,
+  way: [TieId],
+  reach: Reach,
+) -> Bool {
+  @is_path(source, destination, way)
+    and every tie in way { @may_use(tie, source, destination, reach) }
+}
+
+pub spec fn Pool.may_use(
+  self,
+  tie: TieId,
+  source: SourceId,
+  destination: DestinationId,
+  reach: Reach,
+) -> Bool {
+  @source_on(tie) == source
+    or @feeds_nothing(tie)
+    or (@feeds_only(tie, destination) and not @is_on_air(destination))
+    or reach == :override(none, none)
+    or reach.names(tie)
+}
+
+pub spec fn Reach.names(self, tie: TieId) -> Bool {
+  self is :override(a, b) and (a == tie or b == tie)
+}
+
+// True if each tie that's named for sacrifice is on some way for the request.
+pub spec fn Pool.is_suitable(
+  self,
+  source: SourceId,
+  destination: DestinationId,
+  reach: Reach,
+) -> Bool {
+  every tie: TieId {
+    if reach.names(tie) { @is_on_a_way(source, destination, tie) }
   }
 }
 
@@ -824,18 +876,27 @@ pub spec fn Pool.feeds_only(self, tie: TieId, destination: DestinationId) -> Boo
   every fed: DestinationId { @feeds(tie, fed) == (fed == destination) }
 }
 
-// True if the tie feeds no on-air destination, other than the one that's asking.
-pub spec fn Pool.spares_air(self, tie: TieId, asking: DestinationId) -> Bool {
-  every fed: DestinationId {
-    if @feeds(tie, fed) and @is_on_air(fed) { fed == asking }
+// True if `other` would lose its picture, since a tie of the way feeds it another source.
+pub spec fn Pool.blacks_out(
+  self,
+  way: [TieId],
+  source: SourceId,
+  asking: DestinationId,
+  other: DestinationId,
+) -> Bool {
+  other != asking and @source_at(other) != source and any tie in way { @feeds(tie, other) }
+}
+
+pub spec fn Pool.spares_air(self, way: [TieId], source: SourceId, asking: DestinationId) -> Bool {
+  every other: DestinationId {
+    not (@is_on_air(other) and @blacks_out(way, source, asking, other))
   }
 }
 
-// How many on-air destinations the tie feeds, and how many in all, not counting the one that's
-// asking.
-pub spec fn Pool.toll(self, tie: TieId, asking: DestinationId) -> (Int, Int) {
-  fed = @destinations_fed_by(tie)
-  (fed.count(each => each != asking and @is_on_air(each)), fed.count(each => each != asking))
+// How many on-air destinations the way would black out, and how many in all.
+pub spec fn Pool.toll(self, way: [TieId], source: SourceId, asking: DestinationId) -> (Int, Int) {
+  lost = @destinations.ids().filter(each => @blacks_out(way, source, asking, each))
+  (lost.count(each => @is_on_air(each)), lost.size)
 }
 
 // True if what the refusal says of this request is so.
@@ -844,15 +905,14 @@ pub spec fn Pool.is_true_reason(
   refusal: Refusal,
   source: SourceId,
   destination: DestinationId,
-  sacrifice: TieId?,
+  reach: Reach,
 ) -> Bool {
   is_known = @sources.has(source) and @destinations.has(destination)
   is_joined = any way: List<TieId> { @is_path(source, destination, way) }
   match refusal {
     :unknown_source => not @sources.has(source)
     :unknown_destination => not @destinations.has(destination)
-    :unsuitable_tie =>
-      is_known and sacrifice is some(named) and not @is_path(source, destination, [named])
+    :unsuitable_tie => is_known and not @is_suitable(source, destination, reach)
     :frames_not_joined => is_known and not is_joined
     :no_free_tie => is_joined and not @can_route(source, destination)
     :tie_within_one_frame | :unknown_frame => false

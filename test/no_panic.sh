@@ -32,6 +32,7 @@ fn call_everything(edit pool: Pool) {
   for leg in pool.route(any_id(), any_id()) { _ = leg.tie() }
   _ = pool.seize(any_id(), any_id())
   _ = pool.seize(any_id(), any_id(), any_id())
+  _ = pool.seize(any_id(), any_id(), any_id(), any_id())
   pool.release(any_id())
 
   _ = pool.source_at(any_id())

@@ -1,6 +1,6 @@
 // Routes that pass through a third frame.
 import idmap { Id }
-import tielines { DestinationId, FrameId, Pool, SourceId, Tie, TieId }
+import tielines { DestinationId, FrameId, Pool, Seizure, SourceId, Tie, TieId }
 
 // UP 1 and UP 2 run from Studio to Hub, and DOWN 1 and DOWN 2 from Hub to Control. Every source but
 // BARS is in Studio, and every destination but REC is in Control. Those two are in Hub, and PROGRAM
@@ -182,4 +182,64 @@ test "a route never takes three ties" {
   expect pool.seize(cam_4, tx) fails :frames_not_joined
   expect pool.route(bars, tx) == [:fresh(down_1), :fresh(out)]
   expect pool.ties_for(cam_4, program) == [up_1, up_2, down_1, down_2]
+}
+
+test "a request gets its whole way or nothing, and the override takes just the tie that it lacks" {
+  var Plant { pool, up_2, down_2, cam_4, news, bars, program, mon_1, mon_2, .. } = Plant.new()
+  _ = pool.route(cam_4, program)
+  expect pool.route(bars, mon_1) == [:fresh(down_2)]
+  expect pool.route(news, mon_2) fails :no_free_tie
+  expect pool.is_free(up_2)
+  expect pool.seize(news, mon_2) == Seizure { route: [:fresh(up_2), :fresh(down_2)], lost: [mon_1] }
+}
+
+// CAM 4 is on PROGRAM by UP 1 and DOWN 1, and NEWS is on MON 1 by UP 2 and DOWN 2.
+fn Plant.busy() -> Plant {
+  var plant = Plant.new()
+  _ = plant.pool.route(plant.cam_4, plant.program)
+  _ = plant.pool.route(plant.news, plant.mon_1)
+  plant
+}
+
+test "seizing a first tie blacks out its far destinations, and frees their second tie" {
+  var Plant { pool, up_1, up_2, down_1, down_2, clock, rec, program, mon_1, .. } = Plant.busy()
+  expect pool.seize(clock, rec, down_1) fails :unsuitable_tie
+  expect pool.seize(clock, rec, up_1, down_1) fails :unsuitable_tie
+
+  (sacrifice, taken, lost, freed): (TieId?, TieId, DestinationId, TieId) =
+    each((none, up_2, mon_1, down_2), (up_1, up_1, program, down_1))
+  expect pool.seize(clock, rec, sacrifice) == Seizure { route: [:fresh(taken)], lost: [lost] }
+  expect pool.is_free(freed) and pool.ties_feeding(lost) == []
+}
+
+test "a destination on both seized ties is returned once" {
+  var Plant { pool, up_2, down_2, clock, mon_1, mon_2, .. } = Plant.busy()
+  expect pool.seize(clock, mon_2)
+    == Seizure { route: [:fresh(up_2), :fresh(down_2)], lost: [mon_1] }
+}
+
+test "the ties that are named have to be enough, and may be named in either order" {
+  var Plant { pool, up_1, up_2, down_1, clock, program, mon_2, .. } = Plant.busy()
+  expect pool.seize(clock, mon_2, up_1) fails :no_free_tie
+  expect pool.seize(clock, mon_2, up_1, each(up_1, up_2)) fails :no_free_tie
+
+  (a, b) = each((up_1, down_1), (down_1, up_1))
+  expect pool.seize(clock, mon_2, a, b)
+    == Seizure { route: [:fresh(up_1), :fresh(down_1)], lost: [program] }
+}
+
+test "of two named ties, the override takes only the less harmful if one is enough" {
+  var Plant { pool, up_1, up_2, clock, rec, mon_1, .. } = Plant.busy()
+  expect pool.seize(clock, rec, up_1, up_2) == Seizure { route: [:fresh(up_2)], lost: [mon_1] }
+}
+
+test "the override takes an earlier tie that it blacks out anyway, sooner than its own" {
+  var Plant { pool, up_1, down_1, down_2, cam_4, news, clock, bars, rec, mon_1, mon_2, .. } =
+    Plant.new()
+  pool.set_on_air(rec, true)
+  _ = pool.route(cam_4, mon_1)
+  _ = pool.route(news, rec)
+  expect pool.route(bars, mon_2) == [:fresh(down_2)]
+  expect pool.seize(clock, mon_2)
+    == Seizure { route: [:fresh(up_1), :fresh(down_1)], lost: [mon_1] }
 }

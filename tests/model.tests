@@ -13,7 +13,7 @@ type Step =
   | add_tie(Size, Size)
   | route(Size, Size)
   | record(Size, Size, List<Size>)
-  | seize(Size, Size, Size?)
+  | seize(Size, Size, Size?, Size?)
   | release(Size)
   | set_on_air(Size, Bool)
 
@@ -48,10 +48,11 @@ fn Model.apply(edit self, step: Step) -> Answer {
     }
     :add_tie(from, to) if from == to => return :refused(:tie_within_one_frame)
     :add_tie(from, to) => @ties.push(ModelTie { from, to })
-    :route(source, destination) => return @request(source, destination, false, none)
+    :route(source, destination) => return @request(source, destination, false, [])
     :record(source, destination, named) =>
       return @record(source, destination, named.map(n => Int(n)))
-    :seize(source, destination, named) => return @request(source, destination, true, named)
+    :seize(source, destination, a, b) =>
+      return @request(source, destination, true, [a, b].filter_map(named => named.map(n => Int(n))))
     :release(destination) => @let_go(destination)
     :set_on_air(destination, is_on_air) => @on_air[destination] = is_on_air
   }
@@ -63,8 +64,10 @@ fn Model.refusal_of_ids(self, step: Step) -> Refusal? {
   match step {
     :add_source(frame) | :add_destination(frame) if frame >= @frame_count => :unknown_frame
     :add_tie(from, to) if max(from, to) >= @frame_count => :unknown_frame
-    :route(n, _) | :record(n, _, _) | :seize(n, _, _) if n >= @source_frames.size => :unknown_source
-    :route(_, n) | :record(_, n, _) | :seize(_, n, _) if n >= @pictures.size => :unknown_destination
+    :route(n, _) | :record(n, _, _) | :seize(n, _, _, _) if n >= @source_frames.size =>
+      :unknown_source
+    :route(_, n) | :record(_, n, _) | :seize(_, n, _, _) if n >= @pictures.size =>
+      :unknown_destination
     :release(n) | :set_on_air(n, _) if n >= @pictures.size => :unknown_destination
     else => none
   }
@@ -75,7 +78,7 @@ fn Model.request(
   source: Int,
   destination: Int,
   is_override: Bool,
-  named: Int?,
+  named: [Int],
 ) -> Answer {
   answer = @decide(source, destination, is_override, named)
   :routed(legs, lost) = answer else return answer
@@ -125,48 +128,40 @@ fn Model.ways_for(self, source: Int, destination: Int) -> List<List<Int>> {
   ways
 }
 
-fn Model.joining(self, source: Int, destination: Int) -> List<Int> {
-  var joining = List<Int>()
-  for n, tie in @ties {
-    if tie.from == @source_frames[source] and tie.to == @destination_frames[destination] {
-      joining.push(n)
-    }
-  }
-
-  joining
-}
-
-fn Model.decide(self, source: Int, destination: Int, is_override: Bool, named: Int?) -> Answer {
-  joining = @joining(source, destination)
-  if named is some(n) and not joining.has(n) { return :refused(:unsuitable_tie) }
-  if @source_frames[source] == @destination_frames[destination] { return :routed([], []) }
-  if @pictures[destination] == source {
-    return :routed(@ways[destination].map(tie => ModelLeg { tie, is_fresh: false }), [])
-  }
-
+fn Model.decide(self, source: Int, destination: Int, is_override: Bool, named: [Int]) -> Answer {
   ways = @ways_for(source, destination)
+  if named.any(n => not ways.any(way => way.has(n))) { return :refused(:unsuitable_tie) }
+  if @source_frames[source] == @destination_frames[destination] { return :routed([], []) }
+  if @pictures[destination] == source { return @taking(@ways[destination], source, destination) }
   if ways.is_empty() { return :refused(:frames_not_joined) }
 
   open = ways.filter(way => way.all(n => @may_use(n, source, destination)))
   if open.min_by(way => @rank(way, source)) is some(way) {
-    return :routed(way.map(tie => ModelLeg { tie, is_fresh: @ties[tie].source != source }), [])
+    return @taking(way, source, destination)
   }
 
   if not is_override { return :refused(:no_free_tie) }
-  if joining.is_empty() { return :refused(:frames_not_joined) }
 
-  // One on-air destination outweighs all of the plant's others.
-  heavy = @pictures.size
-  var best = joining[0], best_cost = Int.max_value()
-  for n in joining {
-    cost =
-      @ties[n].fed.sum(fed => if fed == destination { 0 } else if @on_air[fed] { heavy } else { 1 })
-    if cost < best_cost { (best, best_cost) = (n, cost) }
-  }
+  allowed = ways.filter(way => {
+    named.is_empty() or way.all(n => named.has(n) or @may_use(n, source, destination))
+  })
 
-  taken = named else best
-  lost = @ties[taken].fed.filter(fed => fed != destination).sorted()
-  :routed([ModelLeg { tie: taken, is_fresh: true }], lost)
+  best = allowed.min_by(way => {
+    lost = @lost_by(way, source, destination)
+    (lost.count(n => @on_air[n]), lost.size, @rank(way, source))
+  })
+
+  if best is some(way) { @taking(way, source, destination) } else { :refused(:no_free_tie) }
+}
+
+fn Model.taking(self, way: [Int], source: Int, destination: Int) -> Answer {
+  legs = way.map(tie => ModelLeg { tie, is_fresh: @ties[tie].source != source })
+  :routed(legs, @lost_by(way, source, destination))
+}
+
+fn Model.lost_by(self, way: [Int], source: Int, destination: Int) -> List<Int> {
+  fed = way.filter(n => @ties[n].source != source).flat_map(n => @ties[n].fed)
+  Set.of(fed).keys().filter(n => n != destination).sorted()
 }
 
 fn Model.may_use(self, n: Int, source: Int, destination: Int) -> Bool {
@@ -227,9 +222,10 @@ fn Real.apply(edit self, step: Step) -> Answer {
       through = named.map(n => id_of(@ties, n))
       @pool.record(id_of(@sources, source), id_of(@destinations, destination), through)
     }
-    :seize(source, destination, named) => {
-      sacrifice = named.map(n => id_of(@ties, n))
-      seizure = @pool.seize(id_of(@sources, source), id_of(@destinations, destination), sacrifice)
+    :seize(source, destination, a, b) => {
+      (first, second) = (a.map(n => id_of(@ties, n)), b.map(n => id_of(@ties, n)))
+      seizure =
+        @pool.seize(id_of(@sources, source), id_of(@destinations, destination), first, second)
       return @answer(seizure.route, seizure.lost)
     }
     :release(destination) => @pool.release(id_of(@destinations, destination))
@@ -305,7 +301,8 @@ fn Step.in_small_plant(self) -> Step {
     :route(source, destination) => :route(source % 8, destination % 8)
     :record(source, destination, named) =>
       :record(source % 8, destination % 8, named.map(n => n % 6))
-    :seize(source, destination, named) => :seize(source % 8, destination % 8, named.map(n => n % 6))
+    :seize(source, destination, a, b) =>
+      :seize(source % 8, destination % 8, a.map(n => n % 6), b.map(n => n % 6))
     :release(destination) => :release(destination % 8)
     :set_on_air(destination, is_on_air) => :set_on_air(destination % 8, is_on_air)
   }
@@ -313,6 +310,10 @@ fn Step.in_small_plant(self) -> Step {
 
 test "the pool agrees with the model" (steps: List<Step>) {
   expect_agreement(small_plant() + steps.map(step => step.in_small_plant()))
+}
+
+fn tie_or_none(edit rng: random.Rng, count: Size) -> Size? {
+  if rng.below(2) == 0 { none } else { rng.below(count) }
 }
 
 // Returns up to three ties for a record, and most often one or two.
@@ -329,8 +330,13 @@ test "the pool agrees with the model through a long, busy day" {
     match rng.below(10) {
       0 => Step.release(destination)
       1 => Step.set_on_air(destination, rng.below(2) == 0)
-      2 => Step.seize(source, destination, rng.below(tie_ends.size))
-      3 => Step.seize(source, destination, none)
+      2 => Step.seize(
+        source,
+        destination,
+        rng.below(tie_ends.size),
+        tie_or_none(edit rng, tie_ends.size),
+      )
+      3 => Step.seize(source, destination, none, none)
       4..=5 => Step.record(source, destination, some_ties(edit rng, tie_ends.size))
       else => Step.route(source, destination)
     }
@@ -357,8 +363,8 @@ fn growing_plant(seed: u64) -> List<Step> {
       5..=12 => Step.add_destination(to)
       13..=15 => Step.release(destination)
       16..=30 => Step.set_on_air(destination, rng.below(3) > 0)
-      31..=32 => Step.seize(source, destination, rng.below(model.ties.size + 1))
-      33..=40 => Step.seize(source, destination, none)
+      31..=32 => Step.seize(source, destination, rng.below(model.ties.size + 1), none)
+      33..=40 => Step.seize(source, destination, none, none)
       41..=50 => Step.record(source, destination, some_ties(edit rng, model.ties.size + 1))
       else => Step.route(source, destination)
     }
