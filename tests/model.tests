@@ -378,6 +378,86 @@ test "the pool agrees with the model while equipment is added to a live plant" (
   expect_agreement(growing_plant(seed))
 }
 
+// Four or five frames with ties at random, so that most routes have several ways, through more than
+// one third frame. Most records and sacrifices name ties that are on one of them.
+fn meshed_plant(seed: u64) -> List<Step> {
+  var rng = random.new(seed), model = Model {}
+  frames = 4 + rng.below(2)
+
+  // Sources crowd into the first frames and destinations into the last, so that they compete.
+  plant = List.filled(frames, Step.add_frame)
+    + List.filled_by(8, _ => Step.add_source(min(rng.below(frames), rng.below(frames))))
+    + List.filled_by(16, _ => Step.add_destination(max(rng.below(frames), rng.below(frames))))
+    + List.filled_by(8 + rng.below(16), _ => Step.add_tie(rng.below(frames), rng.below(frames)))
+  for step in plant { _ = model.apply(step) }
+
+  plant + List.filled_by(400, _ => {
+    source = rng.below(8)
+    destination = rng.below(16)
+    ways = model.ways_for(source, destination).map(way => way.map(n => Size(n)))
+    way = rng.choice(ways) else some_ties(edit rng, model.ties.size + 1)
+    ties = ways.flat_map(each => each)
+    step = match rng.below(100) {
+      0..=1 => Step.add_tie(rng.below(frames), rng.below(frames))
+      2..=9 => Step.release(destination)
+      10..=19 => Step.set_on_air(destination, rng.below(2) == 0)
+      20..=34 => Step.seize(source, destination, none, none)
+      35..=39 => Step.seize(source, destination, way.get(1), way.get(0))
+      40..=44 => Step.seize(source, destination, rng.choice(ties), rng.choice(ties))
+      45..=47 => Step.seize(source, destination, rng.choice(ties), none)
+      48..=49 => Step.seize(source, destination, rng.choice(ties), rng.below(model.ties.size + 1))
+      50..=64 => Step.record(source, destination, way)
+      else => Step.route(source, destination)
+    }
+
+    _ = model.apply(step)
+    step
+  })
+}
+
+test "the pool agrees with the model in a mesh of frames" (seed: u64) {
+  expect_agreement(meshed_plant(seed))
+}
+
+// What a frame has connected to a tie or a destination.
+type Input = nothing | source(Int) | tie(Int)
+
+// Follows the crosspoints back to a source, by two ties at most.
+fn picture_from(input: Input, into_ties: Map<Int, Input>) -> Int? {
+  var at = input
+  for _ in 0..2 {
+    if at is :tie(n) { at = into_ties.get(n) else :nothing }
+  }
+
+  if at is :source(n) { n } else { none }
+}
+
+// This has no model of the pool, so it doesn't share a misreading of the rules with one.
+test "switching what each answer says gives every destination its picture" (seed: u64) {
+  var real = Real {}, into_ties = Map<Int, Input>(), into_destinations = Map<Int, Input>()
+  for step in meshed_plant(seed).filter(step => step is not :record(_, _, _)) {
+    answer = real.apply(step) catch refusal { Answer.refused(refusal) }
+    if step is :release(destination) { into_destinations[destination] = :nothing }
+    if step is :route(source, destination) | :seize(source, destination, _, _)
+        and answer is :routed(legs, lost) {
+      for dark in lost { into_destinations[dark] = :nothing }
+
+      var input = Input.source(source)
+      for leg in legs {
+        if leg.is_fresh { into_ties[leg.tie] = input }
+        input = :tie(leg.tie)
+      }
+
+      into_destinations[destination] = input
+    }
+
+    for n, destination in real.destinations {
+      seen = picture_from(into_destinations.get(n) else :nothing, into_ties)
+      expect real.pool.source_at(destination) == seen.map(source => real.sources[source])
+    }
+  }
+}
+
 // Describes the plant to a new pool, and then records its routes and marks in a shuffled order.
 fn Real.restarted(self, edit rng: random.Rng) -> Real {
   plant = @frames.map(_ => Step.add_frame)
@@ -404,7 +484,7 @@ fn Real.restarted(self, edit rng: random.Rng) -> Real {
 
 test "a pool that's restarted now and then answers as one that never was" (seed: u64) {
   var rng = random.new(seed), steady = Real {}, restarted = Real {}, model = Model {}
-  for step in growing_plant(seed) {
+  for step in if each(false, true) { meshed_plant(seed) } else { growing_plant(seed) } {
     if rng.below(50) == 0 { restarted = restarted.restarted(edit rng) }
 
     expected = steady.apply(step) catch refusal { Answer.refused(refusal) }
