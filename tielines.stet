@@ -568,7 +568,7 @@ fn Pool.best_way(self, source: SourceId, destination: DestinationId, reach: Reac
   }
 
   ways.min_by(way => {
-    order_added = way.map(tie => @ties.position_of(tie))
+    order_added = way.filter_map(tie => @place_of(tie))
     (@harm(way, source, destination), @work(way, source), order_added)
   })
 }
@@ -635,6 +635,11 @@ fn Pool.displaced_from(
 fn Pool.work(self, way: [TieId], source: SourceId) -> (Int, Int, Int) {
   switched = way.filter(tie => @source_on(tie) != source)
   (switched.size, way.size, switched.count(tie => not @is_free(tie)))
+}
+
+// Returns how many ties were added before this one, or none if the pool has no such tie.
+fn Pool.place_of(self, tie: TieId) -> Size? {
+  if @ties.has(tie) { @ties.position_of(tie) } else { none }
 }
 
 fn Pool.route_by(self, way: [TieId], source: SourceId) -> Route {
