@@ -9,6 +9,8 @@ must not panic
 must terminate
 must be proved
 
+part proofs/ways
+
 import idmap { Groups, Id, IdMap }
 
 // Names are labels for people. The pool never compares them.
@@ -301,14 +303,10 @@ pub fn Pool.route(edit self, source: SourceId, destination: DestinationId) -> Ro
 
   claim if succeeds { @has_routed(source, destination, result, old self) }
 
-  // No way that it may use switches fewer ties, or as few and is shorter, or is as short and
-  // switches fewer that are in use.
-  claim if succeeds and (old self).source_at(destination) != source {
-    every way: List<TieId> {
-      if (old self).is_open(source, destination, way, :ordinary) {
-        (old self).effort(@way_to(destination), source) <= (old self).effort(way, source)
-      }
-    }
+  // It takes a way that it may use, which costs nobody a picture. No other switches fewer ties, or
+  // as few and is shorter, or is as short and switches fewer that are in use.
+  claim if succeeds {
+    (old self).is_best(source, destination, @way_to(destination), :ordinary)
   }
 
   // Asking again for the same source moves nothing.
@@ -322,6 +320,9 @@ pub fn Pool.route(edit self, source: SourceId, destination: DestinationId) -> Ro
   claim every other: DestinationId { other == destination or @is_undisturbed(other, old self) }
 
   way = @best_way(source, destination, :ordinary) else fail @shortage(source, destination)
+  proof @is_harmless(source, destination, way)
+  proof @reuses_what_is_there(source, destination, way)
+  proof @reuse_starts_at_source(source, destination, way)
   route = @route_by(way, source)
   @connect(source, destination, way)
   route
@@ -380,8 +381,13 @@ pub fn Pool.record(edit self, source: SourceId, destination: DestinationId, thro
     fail :tie_has_another_source
   }
 
+  prove @is_open(source, destination, through, :ordinary)
+  proof @parts_agree(source, destination, through)
   if through.any(tie => @is_carried_beside(source, tie)) { fail :source_has_another_tie }
+
+  spec before = self
   @connect(source, destination, through)
+  proof @keeps_sources(before)
 }
 
 // Takes the destination's picture away. That frees each of its ties that feeds no others.
@@ -439,10 +445,10 @@ pub restricted fn Pool.seize(
     }
   }
 
-  // It takes no tie that's forbidden to an ordinary request, but those that were named, if any
-  // were.
+  // It takes the way that `route` would if there is one, and otherwise the best that it may use.
   claim if succeeds {
-    (old self).is_open(source, destination, @way_to(destination), allowed)
+    used = if (old self).can_route(source, destination) { Reach.ordinary } else { allowed }
+    (old self).is_best(source, destination, @way_to(destination), used)
   }
 
   // It spares the air if any way that it may use allows that.
@@ -465,16 +471,15 @@ pub restricted fn Pool.seize(
     }
   }
 
-  harmless = @best_way(source, destination, :ordinary)
-  for named in [sacrifice, second_sacrifice] {
-    if named is some(tie) and not @ties_for(source, destination).has(tie) { fail :unsuitable_tie }
-  }
-
-  reach = Reach.override(sacrifice, second_sacrifice)
-  way = harmless else @best_way(source, destination, reach) else fail @shortage(source, destination)
+  way = @way_to_seize(source, destination, sacrifice, second_sacrifice)
+  proof @reuse_starts_at_source(source, destination, way)
   route = @route_by(way, source)
   lost = @blacked_out_by(way, source, destination)
+  proof @counts_toll(lost, way, source, destination)
+  proof @least_toll_spares_air(source, destination, way, allowed)
+  spec before = self
   @disconnect(lost)
+  proof @only_loses_sources(before)
   @connect(source, destination, way)
   Seizure { route, lost }
 }
@@ -500,6 +505,7 @@ pub fn Pool.ties_for(self, source: SourceId, destination: DestinationId) -> List
   (from, to) = @frames_of(source, destination)
   if from == to { return [] }
 
+  proof @ties_on_ways(source, destination, from, to)
   @ties.ids().filter(tie => {
     // `at` would leave a guard, which a caller's `must not panic` rejects.
     ends = @ties.get(tie) else return false
@@ -549,28 +555,168 @@ fn Pool.is_carried_beside(self, source: SourceId, tie: TieId) -> Bool {
 
 // Returns why a request has no way that it may use.
 fn Pool.shortage(self, source: SourceId, destination: DestinationId) -> Refusal fails Refusal {
+  proved require @sources.has(source) and @destinations.has(destination)
+  proved require not @can_route(source, destination)
+  claim succeeds and @is_true_reason(result, source, destination, :ordinary)
+  claim succeeds and result is :frames_not_joined | :no_free_tie
+
+  proof @joined_by_ties(source, destination)
   if @ties_for(source, destination).is_empty() { :frames_not_joined } else { :no_free_tie }
+}
+
+// Returns the way that an ordinary request would take, or else the best that the override may use.
+fn Pool.way_to_seize(
+  self,
+  source: SourceId,
+  destination: DestinationId,
+  sacrifice: TieId?,
+  second_sacrifice: TieId?,
+) -> List<TieId> fails Refusal {
+  spec allowed = Reach.override(sacrifice, second_sacrifice)
+
+  claim if fails refusal {
+    @is_true_reason(refusal, source, destination, allowed)
+      and (not @is_suitable(source, destination, allowed)
+        or every way: List<TieId> { not @is_open(source, destination, way, allowed) })
+  }
+
+  claim if succeeds {
+    @is_suitable(source, destination, allowed)
+      and @is_least_harmful(source, destination, result, allowed)
+  }
+
+  claim if succeeds and @can_route(source, destination) {
+    @is_best(source, destination, result, :ordinary)
+      and every other: DestinationId { not @blacks_out(result, source, destination, other) }
+  }
+
+  claim if succeeds and not @can_route(source, destination) {
+    @is_best(source, destination, result, allowed)
+  }
+
+  claim if succeeds {
+    every tie in result {
+      @is_thrifty(tie, source)
+        and (@source_on(tie) == source or not @has_arrived(source, destination))
+    }
+  }
+
+  harmless = @best_way(source, destination, :ordinary)
+  if not @may_name(sacrifice, source, destination)
+      or not @may_name(second_sacrifice, source, destination) {
+    fail :unsuitable_tie
+  }
+
+  if harmless is some(way) {
+    proof @is_harmless(source, destination, way)
+    proof @reuses_what_is_there(source, destination, way)
+    proof @no_toll_is_least(source, destination, way, allowed)
+    return way
+  }
+
+  proof @arrived_is_open(source, destination)
+  prove not @is_open(source, destination, [], :ordinary)
+  proof if @source_at(destination) == source { @stays_open(source, destination, :ordinary) }
+  @best_way(source, destination, :override(sacrifice, second_sacrifice))
+    else fail @shortage(source, destination)
+}
+
+fn Pool.may_name(self, sacrifice: TieId?, source: SourceId, destination: DestinationId) -> Bool
+    fails Refusal {
+  tie = sacrifice else return true
+  @ties_for(source, destination).has(tie)
 }
 
 // Returns the way that a request should take, or none if there's none that it may use.
 fn Pool.best_way(self, source: SourceId, destination: DestinationId, reach: Reach) -> List<TieId>?
     fails Refusal {
+  claim succeeds == (@sources.has(source) and @destinations.has(destination))
+  claim if fails refusal { @is_true_reason(refusal, source, destination, reach) }
+  claim if succeeds and result is none {
+    every way: List<TieId> { not @is_open(source, destination, way, reach) }
+  }
+
+  claim if succeeds and result is some(way) {
+    @is_best(source, destination, way, reach) and every tie in way { @is_thrifty(tie, source) }
+  }
+
   (from, to) = @frames_of(source, destination)
   if from == to { return [] }
-  if @source_at(destination) == source { return @ties_feeding(destination) }
+  if @source_at(destination) == source {
+    proof @stays_open(source, destination, reach)
+    return @ties_feeding(destination)
+  }
 
-  var ways = @contenders(from, to, source, destination, reach).map(tie => List.filled(1, tie))
-  for third in @frames.ids() {
-    seconds = @contenders(third, to, source, destination, reach)
-    for first in @contenders(from, third, source, destination, reach) {
-      for second in seconds { ways.push([first, second]) }
+  ways = @contending_ways(from, to, source, destination, reach)
+  best: List<TieId>? = copy ways.min_by(way => {
+    order_added = (@place_of(way.get(0)), @place_of(way.get(1)))
+    (@harm(way, source, destination), @work(way, source), order_added)
+  })
+
+  prove if best is some(chosen) {
+    every way in ways {
+      @cost(chosen, source, destination) <= @cost(way, source, destination)
     }
   }
 
-  ways.min_by(way => {
-    order_added = way.filter_map(tie => @place_of(tie))
-    (@harm(way, source, destination), @work(way, source), order_added)
-  })
+  proof if best is some(chosen) { @least_is_best(ways, chosen, source, destination, reach) }
+  best
+}
+
+// Returns the ways that the best one is among.
+fn Pool.contending_ways(
+  self,
+  from: FrameId,
+  to: FrameId,
+  source: SourceId,
+  destination: DestinationId,
+  reach: Reach,
+) -> List<List<TieId>> {
+  proved require from != to
+  proved require @sources.get(source)?.frame == from and @destinations.get(destination)?.frame == to
+  claim every way in result { @is_contending(source, destination, way, reach) }
+  claim every way: List<TieId> {
+    if @is_open(source, destination, way, reach) { @has_match(result, way, source) }
+  }
+
+  var ways = @contenders(from, to, source, destination, reach).map(tie => List.filled(1, tie))
+  thirds = @frames.ids()
+  for at, third in thirds {
+    invariant every way in ways { @is_contending(source, destination, way, reach) }
+    invariant every way: List<TieId> {
+      if @is_open(source, destination, way, reach)
+          and (way.size == 1 or any done in thirds[..at] { @runs(way[0], from, done) }) {
+        @has_match(ways, way, source)
+      }
+    }
+
+    firsts = @contenders(from, third, source, destination, reach)
+    seconds = @contenders(third, to, source, destination, reach)
+    through = pairs(firsts, seconds)
+    prove every way: List<TieId> {
+      if @is_open(source, destination, way, reach)
+          and way.size == 2
+          and @runs(way[0], from, third) {
+        @has_match(through, way, source)
+      }
+    } by {
+      @pair_matches(through, firsts, seconds, way, source)
+    }
+
+    proof @matches_stay(ways, through, source)
+    ways.append(through)
+  }
+
+  ways
+}
+
+fn pairs(firsts: [TieId], seconds: [TieId]) -> List<List<TieId>> {
+  claim every way in result { way.size == 2 and firsts.has(way[0]) and seconds.has(way[1]) }
+  claim every first in firsts {
+    every second in seconds { result.has([first, second]) }
+  }
+
+  firsts.flat_map(first => seconds.map(second => copy [first, second][..]))
 }
 
 // Returns the ties between two frames that the best way might use. One that carries the source
@@ -584,6 +730,17 @@ fn Pool.contenders(
   destination: DestinationId,
   reach: Reach,
 ) -> List<TieId> {
+  claim every tie in result {
+    @runs(tie, from, to) and @may_use(tie, source, destination, reach) and @is_thrifty(tie, source)
+  }
+
+  claim every tie: TieId {
+    if @runs(tie, from, to) and @may_use(tie, source, destination, reach) {
+      any contender in result { @is_no_worse(contender, tie, source) }
+    }
+  }
+
+  proof @carriers_are_alone(source)
   ties = @ties_between(from, to)
   if ties.first_where(tie => @source_on(tie) == source) is some(tie) { return [tie] }
   if ties.first_where(tie => @is_free(tie)) is some(tie) { return [tie] }
@@ -592,6 +749,11 @@ fn Pool.contenders(
 
 // True if the request may switch this tie, which is in use.
 fn Pool.may_switch(self, tie: TieId, destination: DestinationId, reach: Reach) -> Bool {
+  claim result
+    == ((@feeds_only(tie, destination) and not @is_on_air(destination))
+      or reach == :override(none, none)
+      or reach.names(tie))
+
   if @destinations_fed_by(tie) == [destination] and not @is_on_air(destination) { return true }
 
   match reach {
@@ -603,7 +765,10 @@ fn Pool.may_switch(self, tie: TieId, destination: DestinationId, reach: Reach) -
 
 // Counts the on-air destinations that taking the way would black out, and then all of them.
 fn Pool.harm(self, way: [TieId], source: SourceId, destination: DestinationId) -> (Int, Int) {
+  claim if way.size <= 2 { result == @toll(way, source, destination) }
+
   lost = @blacked_out_by(way, source, destination)
+  proof if way.size <= 2 { @counts_toll(lost, way, source, destination) }
   (lost.count(each => @is_on_air(each)), lost.size)
 }
 
@@ -614,11 +779,21 @@ fn Pool.blacked_out_by(
   source: SourceId,
   destination: DestinationId,
 ) -> List<DestinationId> {
+  claim result.all_distinct(lost => lost)
+  claim if way.size <= 2 {
+    every other: DestinationId {
+      result.has(other) == @blacks_out(way, source, destination, other)
+    }
+  }
+
   first = way.get(0) else return []
   lost = @displaced_from(first, source, destination)
   second = way.get(1) else return lost
-  lost
-    + @displaced_from(second, source, destination).filter(fed => @first_ties.owner_of(fed) != first)
+  lost + @displaced_from(second, source, destination).filter(fed => not @is_fed_by(first, fed))
+}
+
+fn Pool.is_fed_by(self, tie: TieId, destination: DestinationId) -> Bool {
+  @first_ties.owner_of(destination) == tie or @second_ties.owner_of(destination) == tie
 }
 
 fn Pool.displaced_from(
@@ -627,22 +802,39 @@ fn Pool.displaced_from(
   source: SourceId,
   destination: DestinationId,
 ) -> List<DestinationId> {
+  claim result.all_distinct(lost => lost)
+  claim every other: DestinationId {
+    result.has(other)
+      == (other != destination and @source_at(other) != source and @feeds(tie, other))
+  }
+
   if @source_on(tie) == source { return [] }
   @destinations_fed_by(tie).filter(fed => fed != destination)
 }
 
 // Counts the ties that the way would switch, all of its ties, and those switched while in use.
 fn Pool.work(self, way: [TieId], source: SourceId) -> (Int, Int, Int) {
+  claim result == @effort(way, source)
+
   switched = way.filter(tie => @source_on(tie) != source)
-  (switched.size, way.size, switched.count(tie => not @is_free(tie)))
+  (switched.size, way.size, switched.count(tie => @source_on(tie) is not none))
 }
 
-// Returns how many ties were added before this one, or none if the pool has no such tie.
-fn Pool.place_of(self, tie: TieId) -> Size? {
-  if @ties.has(tie) { @ties.position_of(tie) } else { none }
+// Numbers the ties from 1, in the order they were added. No tie at all comes before them.
+fn Pool.place_of(self, tie: TieId?) -> Int {
+  if tie is some(id) and @ties.has(id) { @ties.position_of(id) + 1 } else { 0 }
 }
 
 fn Pool.route_by(self, way: [TieId], source: SourceId) -> Route {
+  claim result.map(leg => leg.tie()) == way
+  claim if result is [:fresh(_), :reused(_)] {
+    way.size == 2 and @source_on(way[0]) != source and @source_on(way[1]) == source
+  }
+
+  claim every leg in result {
+    way.has(leg.tie()) and (leg is :reused(_)) == (@source_on(leg.tie()) == source)
+  }
+
   way.map(tie => if @source_on(tie) == source { Leg.reused(tie) } else { Leg.fresh(tie) })
 }
 
@@ -859,6 +1051,36 @@ pub spec fn Reach.names(self, tie: TieId) -> Bool {
   self is :override(a, b) and (a == tie or b == tie)
 }
 
+// True if the request may take this way, and should. A destination that shows the source stays as
+// it is, and otherwise no way that's open costs less.
+pub spec fn Pool.is_best(
+  self,
+  source: SourceId,
+  destination: DestinationId,
+  way: [TieId],
+  reach: Reach,
+) -> Bool {
+  @is_open(source, destination, way, reach)
+    and if @source_at(destination) == source {
+      way == @way_to(destination)
+    } else {
+      every other: List<TieId> {
+        if @is_open(source, destination, other, reach) {
+          @cost(way, source, destination) <= @cost(other, source, destination)
+        }
+      }
+    }
+}
+
+pub spec fn Pool.cost(
+  self,
+  way: [TieId],
+  source: SourceId,
+  asking: DestinationId,
+) -> ((Int, Int), (Int, Int, Int)) {
+  (@toll(way, source, asking), @effort(way, source))
+}
+
 // True if each tie that's named for sacrifice is on some way for the request.
 pub spec fn Pool.is_suitable(
   self,
@@ -873,6 +1095,7 @@ pub spec fn Pool.is_suitable(
 
 // How many of the way's ties don't carry the source, how many it has, and how many carry another.
 pub spec fn Pool.effort(self, way: [TieId], source: SourceId) -> (Int, Int, Int) {
+  opaque
   switched = way.count(tie => @source_on(tie) != source)
   (switched, way.size, way.count(tie => @carries_another_source(tie, source)))
 }
@@ -900,8 +1123,16 @@ pub spec fn Pool.spares_air(self, way: [TieId], source: SourceId, asking: Destin
 
 // How many on-air destinations the way would black out, and how many in all.
 pub spec fn Pool.toll(self, way: [TieId], source: SourceId, asking: DestinationId) -> (Int, Int) {
+  opaque
   lost = @destinations.ids().filter(each => @blacks_out(way, source, asking, each))
   (lost.count(each => @is_on_air(each)), lost.size)
+}
+
+// True if a tie carries the source into the destination's frame.
+pub spec fn Pool.has_arrived(self, source: SourceId, destination: DestinationId) -> Bool {
+  any tie: TieId {
+    @source_on(tie) == source and @ties.get(tie)?.to == @destinations.get(destination)?.frame
+  }
 }
 
 // True if what the refusal says of this request is so.
@@ -926,7 +1157,8 @@ pub spec fn Pool.is_true_reason(
 }
 
 // True if the destination now shows the source by this route, and the route is what it says it is.
-// A fresh tie is only taken if none carried the source, and is only one in use if none was free.
+// A fresh tie is only taken if none carried the source to the destination's frame, or between the
+// same two frames, and is only one in use if none between those was free.
 pub spec fn Pool.has_routed(
   self,
   source: SourceId,
@@ -936,15 +1168,18 @@ pub spec fn Pool.has_routed(
 ) -> Bool {
   @has_plant_of(before)
     and @has_route(source, destination, route.map(leg => leg.tie()))
+    and route is not [:fresh(_), :reused(_)]
     and every leg in route {
       match leg {
         :reused(tie) => before.source_on(tie) == source
-        :fresh(tie) => before.source_on(tie) != source and every other: TieId {
-          if before.are_parallel(tie, other) {
-            before.source_on(other) != source
-              and (before.feeds_nothing(tie) or not before.feeds_nothing(other))
+        :fresh(tie) => before.source_on(tie) != source
+          and not before.has_arrived(source, destination)
+          and every other: TieId {
+            if before.are_parallel(tie, other) {
+              before.source_on(other) != source
+                and (before.feeds_nothing(tie) or not before.feeds_nothing(other))
+            }
           }
-        }
       }
     }
 }

@@ -28,6 +28,8 @@ fi
 mkdir "$scratch/package"
 cd "$scratch/package"
 cp "$package"/*.stet .
+mkdir proofs
+cp "$package"/proofs/*.stet proofs
 
 add_function() {
   printf '\n%s\n' "$1" | cat "$package/tielines.stet" - > tielines.stet
