@@ -615,8 +615,6 @@ fn Pool.way_to_seize(
   }
 
   proof @arrived_is_open(source, destination)
-  prove not @is_open(source, destination, [], :ordinary)
-  proof if @source_at(destination) == source { @stays_open(source, destination, :ordinary) }
   @best_way(source, destination, :override(sacrifice, second_sacrifice))
     else fail @shortage(source, destination)
 }
@@ -652,12 +650,6 @@ fn Pool.best_way(self, source: SourceId, destination: DestinationId, reach: Reac
     order_added = (@place_of(way.get(0)), @place_of(way.get(1)))
     (@harm(way, source, destination), @work(way, source), order_added)
   })
-
-  prove if best is some(chosen) {
-    every way in ways {
-      @cost(chosen, source, destination) <= @cost(way, source, destination)
-    }
-  }
 
   proof if best is some(chosen) { @least_is_best(ways, chosen, source, destination, reach) }
   best

@@ -95,10 +95,6 @@ proof fn Pool.pair_matches(
   }
 
   claim @has_match(ways, other, source)
-
-  first = firsts.first_where(tie => @is_no_worse(tie, other[0], source)) else return
-  second = seconds.first_where(tie => @is_no_worse(tie, other[1], source)) else return
-  prove ways.has([first, second]) and @matches([first, second], other, source)
 }
 
 proof fn Pool.matches_stay(self, ways: [List<TieId>], more: [List<TieId>], source: SourceId) {
@@ -160,10 +156,6 @@ proof fn Pool.is_harmless(self, source: SourceId, destination: DestinationId, wa
   claim every other: DestinationId { not @blacks_out(way, source, destination, other) }
   claim @toll(way, source, destination) == (0, 0)
   claim every reach: Reach { @is_open(source, destination, way, reach) }
-
-  prove every other: DestinationId { not @blacks_out(way, source, destination, other) }
-
-  @counts_toll([], way, source, destination)
 }
 
 // A tie that brings the source to the destination's frame ends a way that needs no switching.
@@ -265,9 +257,6 @@ proof fn Pool.joined_by_ties(self, source: SourceId, destination: DestinationId)
     if @is_path(source, destination, way) {
       not way.is_empty() and @is_on_a_way(source, destination, way[0])
     }
-  } by {
-    prove not @is_open(source, destination, way, :ordinary)
-    prove if way.size == 2 { @is_path(source, destination, [way[0], way[1]]) }
   }
 
   claim every tie: TieId {
@@ -300,8 +289,6 @@ proof fn Pool.no_toll_is_least(
 ) {
   require @is_open(source, destination, way, reach) and @toll(way, source, destination) == (0, 0)
   claim @is_least_harmful(source, destination, way, reach)
-
-  prove every other: List<TieId> { (0, 0) <= @toll(other, source, destination) }
 }
 
 proof fn Pool.toll_counts_air(self, way: [TieId], source: SourceId, asking: DestinationId) {
@@ -332,8 +319,6 @@ proof fn Pool.only_loses_sources(self, before: Pool) {
   require every each: DestinationId { @is_dark(each) or @is_undisturbed(each, before) }
   claim every tie: TieId {
     @source_on(tie) is none or @source_on(tie) == before.source_on(tie)
-  } by {
-    if @destinations_fed_by(tie).first() is some(fed) { prove before.feeds(tie, fed) }
   }
 }
 
@@ -342,8 +327,6 @@ proof fn Pool.keeps_sources(self, before: Pool) {
   claim every tie: TieId {
     before.feeds_nothing(tie) or @source_on(tie) == before.source_on(tie)
   }
-
-  before.only_loses_sources(self)
 }
 
 // Part of a pool has no tie that conflicts with one of the whole's routes.
