@@ -1,6 +1,6 @@
 # tielines
 
-A Stet package that picks tie lines between the routing frames of a broadcast plant. It reuses a tie that already carries the wanted source, takes a free one otherwise, and fails when there's none. Only the override, `seize`, can take a tie that feeds the air. The pool decides and keeps track, and your control software switches the crosspoints.
+A Stet package that picks tie lines between the routing frames of a broadcast plant. It reuses a tie that already carries the wanted source, takes a free one otherwise, and fails when there's none. A route may use two ties, through a third frame. Only the override, `seize`, can take a tie that feeds the air. The pool decides and keeps track, and your control software switches the crosspoints.
 
 Add it to your program with `stet add PATH/TO/THIS/FOLDER plant/tielines`. It needs no grants.
 
@@ -19,6 +19,7 @@ fn main() {
   pool.set_on_air(program, true)
 
   for destination in [program, monitor] {
+    // A route has a leg for each tie, and none within one frame.
     for leg in pool.route(camera, destination) {
       match leg {
         :fresh(tie) => Console.print("Put the camera on {pool.ties.at(tie).name}, and connect to that")
@@ -37,19 +38,71 @@ demo/main.stet plays a longer shift, with an emergency in it.
 | Call | What it does |
 |-|-|
 | `add_frame`, `add_source`, `add_destination`, `add_tie` | Describe the plant, at any time, and return ids. A tie runs one way. Use an id only with the pool that gave it out. |
-| `route(source, destination)` | Replaces the destination's picture, and returns a `Route` that says what to switch. It fails with `:no_free_tie`, with `:frames_not_joined` if no tie runs that way, or for an unknown id. |
-| `record(source, destination, through)` | Takes up a route that's already switched, by the tie `through`, or by `none` within one frame. See "After a restart". |
+| `route(source, destination)` | Replaces the destination's picture, and returns a `Route` that says what to switch. It fails with `:no_free_tie`, with `:frames_not_joined` if there's no way at all, or for an unknown id. |
+| `record(source, destination, through)` | Takes up a route that's already switched, by the ties `through`, in order from the source, or by `[]` within one frame. See "After a restart". |
 | `release(destination)` | Takes its picture away. A tie is freed when its last destination lets go. |
 | `set_on_air(destination, is_on_air)` | Marks it as on air or off air. |
-| `seize(source, destination, sacrifice)` | The override, below. `sacrifice` is optional. |
-| `source_at`, `ties_feeding`, `is_on_air` | Tell you about a destination. |
-| `source_on`, `destinations_fed_by`, `is_free` | Tell you about a tie. |
-| `ties_for(source, destination)` | Lists the ties that could carry a route, in use or not. |
+| `seize(source, destination, sacrifice, second_sacrifice)` | The override, below. The last two are optional. |
+| `source_at`, `ties_feeding`, `is_on_air` | Tell you about a destination. Its ties are in order from the source. |
+| `source_on`, `destinations_fed_by`, `is_free` | Tell you about a tie. It feeds every destination whose route uses it, near or far. |
+| `ties_for(source, destination)` | Lists the ties on any way for a route, in use or not, in the order they were added. |
 | `frames`, `sources`, `destinations`, `ties` | The equipment, as read-only `IdMap`s. |
 
 Carry out each call's switching before you make the next call. That includes `release`: switch the destination away, or it'll show whatever its old tie carries next.
 
-A request or a record looks at every tie, which takes about 30 µs in a plant with 7,680 of them. A refusal or an override takes two or three times as long.
+With 16 frames, and 32 ties from each to each, a request takes about 5 µs, and a refusal about 50 µs when every tie is busy. An override then takes about 3 ms, with four destinations on each tie. It compares every way, so its time and memory grow with the ties into a third frame times the ties out of it: 256 of each take about 12 ms, and 2,560 of each take 0.75 s and 400 MB.
+
+## Through a hub
+A *way* from one frame to another is one tie, or two end to end through any third frame, and never three. A route lists its ties from the source, and each fresh one has to be switched in the frame that it leaves.
+
+```stet
+import plant/tielines { DestinationId, Pool, SourceId }
+
+fn request(edit pool: Pool, source: SourceId, destination: DestinationId) {
+  var input = pool.sources.at(source).name
+  for leg in pool.route(source, destination) {
+    tie = pool.ties.at(leg.tie())
+    if leg is :fresh(_) {
+      Console.print("In {pool.frames.at(tie.from).name}, connect {input} to {tie.name}")
+    }
+
+    input = tie.name
+  }
+
+  output = pool.destinations.at(destination)
+  Console.print("In {pool.frames.at(output.frame).name}, connect {input} to {output.name}")
+}
+
+fn main() {
+  var pool = Pool.new()
+  studio = pool.add_frame("Studio")
+  hub = pool.add_frame("Hub")
+  control = pool.add_frame("Control")
+  _ = pool.add_tie("UP 1", from: studio, to: hub)
+  _ = pool.add_tie("DOWN 1", from: hub, to: control)
+  camera = pool.add_source("CAM 4", studio)
+  program = pool.add_destination("PROGRAM", control)
+  recorder = pool.add_destination("REC", hub)
+
+  request(edit pool, camera, program)
+  request(edit pool, camera, recorder)
+}
+```
+
+PROGRAM needs a switch in all three frames. REC then shares UP 1, and needs just the last:
+
+    In Studio, connect CAM 4 to UP 1
+    In Hub, connect UP 1 to DOWN 1
+    In Control, connect DOWN 1 to PROGRAM
+    In Hub, connect UP 1 to REC
+
+A request may use a tie that carries its source, a free one, or one that its destination has to itself while off air. Of the ways that it may use, it takes the one that:
+1. switches the fewest ties to a new source;
+2. then has fewer ties;
+3. then switches the fewest that are in use;
+4. then has the earliest added first tie, and then second.
+
+So it also goes round when the direct ties are busy. A destination that already shows the source stays as it is, and no other route is moved to make room.
 
 ## After a restart
 The frames hold their crosspoints when your software restarts, but the pool stores nothing, so a new one takes every tie for free. Describe the plant, record each live route and mark, and only then take requests. One that comes sooner could switch a tie that feeds the air.
@@ -89,15 +142,17 @@ fn main() {
 | Refusal | When |
 |-|-|
 | `:unknown_source`, then `:unknown_destination` | The pool has no such id. |
-| `:unsuitable_tie` | The tie is unknown or doesn't run from the source's frame to the destination's, or none was named for two different frames. |
-| `:destination_has_another_route` | The destination already shows another source, or this one by another tie. |
-| `:tie_has_another_source` | The tie carries another source. |
-| `:source_has_another_tie` | Another tie already carries this source to that frame. `route` can then move the destination there. |
+| `:unsuitable_tie` | The ties aren't a way from the source's frame to the destination's. Only a route within one frame has none. |
+| `:destination_has_another_route` | The destination already shows another source, or this one by another way. |
+| `:tie_has_another_source` | Either tie carries another source. |
+| `:source_has_another_tie` | Another tie already carries this source between the same two frames as either. `route` can then find the destination a way. |
 
-The pool doesn't know of a route that it refused, and may give that route's tie to another source. So deal with each refusal before you take other requests. If the frames may have one source on two ties, record the on-air routes first, so that it's an off-air destination that has to move where there's a choice.
+The pool doesn't know of a route that it refused, and may give that route's ties to another source. So deal with each refusal before you take other requests. If the frames may have one source on two ties, record the on-air routes first, so that it's an off-air destination that has to move where there's a choice.
 
 ## The override
-`seize` does what `route` would, but where that finds no free tie, it takes one that's in use. It picks the tie that blacks out the fewest on-air destinations, and then the fewest in all, unless the engineer names one as `sacrifice`. It returns the route, and the destinations that lost their picture.
+`seize` does what `route` would, but where that finds no free tie, it takes ties that are in use. Switching one blacks out all the other destinations that it feeds, near or far. It picks the way that blacks out the fewest on-air destinations, then the fewest in all, and then goes by a request's order. It returns the route, and the destinations that lost their picture. Any tie that then feeds nobody is free.
+
+The engineer may name one or two ties to sacrifice, in either order. Each has to be on some way for the request, or the call fails with `:unsuitable_tie`. The override then chooses in the same manner, but only among those ties and what `route` may use, and fails with `:no_free_tie` if they aren't enough. So where both ties of a way are busy, name both, even if they feed the same destinations.
 
 ```stet
 seizure = pool.seize(news, monitor)
@@ -111,20 +166,23 @@ To ban the override, put one of these lines in the `limits` block of your progra
     nobody may use plant/tielines.Pool.seize
     only src/emergency may use plant/tielines.Pool.seize
 
-A ban doesn't stop a call that names the on-air destination itself. `release`, `route` and `set_on_air` may still darken it, change its source or unmark it, and its tie may then go to another source. So check who may make those calls.
+A ban doesn't stop a call that names the on-air destination itself. `release`, `route` and `set_on_air` may still darken it, change its source or unmark it, and its ties may then go to another source. So check who may make those calls.
 
 `seize` is also a `restricted fn`. So a function that has a `uses` list has to name `Pool.seize` in it, and another package can only call it if you grant that package `may use tielines.Pool.seize`.
 
 ## What's proved
 These hold for a plant of any size, and any order of calls.
 - A tie carries at most one source, and it's free exactly when it feeds no destination.
-- Every picture comes from the destination's own frame, or by a tie that runs from the source's frame to the destination's.
-- No request, with or without the override, gets a fresh tie while one already carries its source to that frame, or switches a tie that's in use while one between its frames is free.
-- No method but `seize` reassigns a tie that feeds an on-air destination, or changes the picture of any destination but the one that it names. Only `set_on_air` changes a mark.
-- `route` succeeds exactly when the source is local, or a tie between the two frames carries it, is free, or feeds only the off-air destination that's asking. That destination then shows the source. If it already did, it stays on its tie.
-- `seize` succeeds exactly when the source is local or a tie runs between the two frames, or if it names a tie, when that one does. The destination then shows the source.
-- `seize` returns every destination that lost its picture, once, and no other, and leaves the rest alone. It blacks nobody out if `route` would have worked. Otherwise it takes the tie that was named. If none was, no other tie would have blacked out fewer on-air destinations, or as few of those and fewer in all.
-- `record` is refused exactly as the table above says, in that order. Otherwise the destination then shows the source by the tie that was named. It never changes a picture that the pool already has, or the source on a tie in use, and recording a route again changes nothing.
+- Every picture comes from the destination's own frame, or by an unbroken way of one or two ties from the source's frame, each of which carries that source.
+- No source takes two ties between the same two frames.
+- No request, with or without the override, gets a fresh tie while one already carries its source to the destination's frame, or between the same two frames as that tie. Nor does it switch a tie that's in use while one between the same two frames is free.
+- A route lists the destination's ties in order. Each is reused exactly if it already carried the source, and a reused one never follows a fresh one.
+- No method but `seize` reassigns either tie that feeds an on-air destination, or changes the picture of any destination but the one that it names. Only `set_on_air` changes a mark.
+- `route` succeeds exactly when the source is local, or there's a way each of whose ties carries it, is free, or feeds only the off-air destination that's asking. That destination then shows the source. If it already did, it stays on its ties. Otherwise it takes such a way, and none is better by the first three steps of the order above.
+- `seize` succeeds exactly when the source is local or there's a way. If it names ties, it succeeds exactly when each is on a way, and some way needs only those and what `route` may use. The destination then shows the source.
+- `seize` returns every destination that lost its picture, once, and no other, and leaves the rest alone. Each was on a tie that it switched. If `route` would have worked, it blacks nobody out, and chooses by the same three steps. Otherwise it takes a way that it may use, and no other would have blacked out fewer on-air destinations, or as few of those and fewer in all, or as few of both and been better by those steps.
+- `ties_for` lists exactly the ties that are on a way, each once.
+- `record` is refused exactly as the table above says, in that order. Otherwise the destination then shows the source by the ties that were named. It never changes a picture that the pool already has, or the source on a tie in use, and recording a route again changes nothing.
 - A pool with the same equipment and ids as another, and no route that the other lacks, accepts a record of any of the other's routes. So they can all be recorded, in any order.
 - Equipment is accepted exactly when its frames are known, and for a tie, different. It gets a new id and is recorded as it was described, and no later call removes, renames or moves it. A new tie is free, and a new destination is dark and off air.
 - A refused call changes nothing, and the reason that it gives is true.
@@ -133,12 +191,14 @@ These hold for a plant of any size, and any order of calls.
 The proofs stop at the pool's own records. They don't show that your software switches what it's told to, that the marks match what's really on air, or that an id came from this pool. The rules about every call cover Pool's methods, including any that's added later. A plain function that calls the pool's own `connect` or `disconnect` doesn't compile, but that none edits a pool some other way is only tested. The proofs assume that memory doesn't run out, and that Stet's `idmap` keeps its own claims.
 
 ## What's only tested
-- That among equally good ties the first one added is taken, the order of `ties_for`, and which reason a call other than `record` gives when several are true. These are compared with a plain model, in a small plant and in random ones that grow while routes are live (tests/model.tests).
+- That among equally good ways the one with the earliest added ties is taken, the order of `ties_for`, and which reason a call other than `record` gives when several are true. These are compared with a plain model, in a small plant, in random ones that grow while routes are live, and in random meshes of frames (tests/model.tests).
+- That switching the frames as each answer says gives every destination the picture that the pool has for it (tests/model.tests).
 - That a restarted pool answers every later call as the old one would, apart from the order of a tie's destinations or the lost ones. Random plants are restarted as they run, with their routes and marks shuffled (tests/model.tests).
 - That no public function edits or returns a pool, except `Pool.new` and Pool's methods on `edit self` (test/only_methods.sh).
+- That an ordinary request averages under a millisecond in the plant of 16 frames, even when every tie is busy (test/speed.sh).
 - The words of each refusal (tielines.tests).
 - That a program which says `must not panic` and `must terminate` can call every function, and be released (test/no_panic.sh). Such a program should look equipment up by `get`, and not by `at` as the examples do.
 - That a program which bans the override, or keeps it to one module, can't call it elsewhere (test/ban.sh).
 - That a `uses` list has to name the override, and that another package needs a grant for it (test/restricted.sh).
 
-No rule is left to a check at run time. The times above were measured by hand, and no test holds them.
+No rule is left to a check at run time. The times above were measured by hand, mostly with bench/main.stet, and no test holds any but that millisecond.

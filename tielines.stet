@@ -72,8 +72,8 @@ pub type Pool {
   pub readonly ties: IdMap<Tie> = IdMap.new(),
   bundles: Map<(FrameId, FrameId), List<TieId>> = Map(),  // The ties from one frame to another.
   pictures: Groups<Source, Destination> = Groups.new(),
-  first_ties: Groups<Tie, Destination> = Groups.new(),
-  second_ties: Groups<Tie, Destination> = Groups.new(),
+  first_ties: Groups<Tie, Destination> = Groups.new(),   // A route's first tie, or its only one.
+  second_ties: Groups<Tie, Destination> = Groups.new(),  // Its tie out of a third frame, if any.
 }
   claim @pictures.joins(@sources, @destinations)
   claim @first_ties.joins(@ties, @destinations) and @second_ties.joins(@ties, @destinations)
@@ -113,7 +113,8 @@ pub type Pool {
     }
   }
 
-  // No source takes two ties between the same two frames.
+  // No source takes two ties between the same two frames. A first tie leaves the source's frame and
+  // a second doesn't, so those can't be parallel.
   claim every a: DestinationId {
     every b: DestinationId {
       if @pictures.owner_of(a) == @pictures.owner_of(b) {
