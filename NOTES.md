@@ -1,7 +1,7 @@
 # Notes
 
 ## Open questions
-None.
+- **May a source take a second tie while it's still on one that's out of service?** Say PROGRAM has CAM 4 by UP 1 and DOWN 1, DOWN 1 is taken out, and MON 1 asks for CAM 4. The ticket "Take a tie out of service" would give it DOWN 2, but rules 3 and 14 forbid that, and the ticket doesn't name them. So they stand, and the request is refused, even with the override, until PROGRAM lets go or DOWN 1 is put back. The owner could instead relax those two rules, or let MON 1 share the bad tie.
 
 ## What must always hold
 1. A tie carries at most one source, so every destination on it sees the picture that it asked for.
@@ -10,7 +10,7 @@ None.
 4. Without the override, neither tie that feeds an on-air destination is ever reassigned, and no call changes the picture of a destination that it doesn't name. That goes for every public function, including one that's added later.
 5. With the override, every destination that lost its picture is returned to the caller, once, in whatever frame, and no other is.
 6. A request is refused only when there's no way that it may use, or it names an unknown id or an unsuitable tie. It gets its whole way, or changes nothing.
-7. Left to choose, the override blacks out as few on-air destinations as any way would, and then as few in all.
+7. Left to choose, the override blacks out as few on-air destinations as any way that it may use would, and then as few in all.
 8. The override is clearly marked: plant software can ban it or keep it to one module, and another package needs a grant for it.
 9. Equipment in known frames is always accepted, unless it's a tie within one frame, and stays as it was described. Adding it disturbs no route.
 10. No call panics or hangs, and plant software that says `must not panic` and `must terminate` can make every call.
@@ -18,25 +18,32 @@ None.
 12. If a pool's plant is described again, in the same order, its routes and marks may be recorded in any order. Every record is accepted, and the new pool answers every later call as the old one would, though it may list a tie's destinations, or the lost ones, in another order.
 13. Every picture from another frame has an unbroken way from its source, each of whose ties carries that source. A way is one tie, or two end to end through a third frame, and never three.
 14. No source takes two ties between the same two frames. It may enter one frame from two different frames.
+15. No request, with or without the override, switches a tie that's out of service, or puts another destination on it.
+16. Marking a tie in or out of service changes no picture and no route, and no other call changes that mark.
+17. While every tie is in service, the rules about service change no call's choice or refusal.
 
 ## Other rules
-- An ordinary request may use a tie that carries its source, a free one, or one that its destination has to itself while off air. An on-air destination may not switch its own tie, and needs another or the override.
+- An ordinary request may use a tie in service that carries its source, a free one, or one that its destination has to itself while off air. An on-air destination may not switch its own tie, and needs another or the override.
+- A request, with or without the override, passes over a tie that's out of service, even one that carries its source or that its destination has to itself. It also passes over any way that would then break rule 3 or 14.
 - Of the ways that it may use, it takes the one that switches the fewest ties, then has fewer ties, then switches the fewest that are in use, and then has the earliest added first tie, and then second. No other route is moved to make room.
-- Frames are "not joined" only if there's no way. Any other request that can't be met is refused since no tie is free.
-- The ties that could carry a route are those on any way, each once, in the order added. Within one frame there are none.
+- Frames are "not joined" only if there's no way, in service or not. Any other request that can't be met is refused since no tie is free.
+- The ties that could carry a route are those on any way, in service or not, each once, in the order added. Within one frame there are none.
 - The on-air mark protects the tie, and doesn't lock the destination. A call that names it may route it to another source or release it, with no override.
 - An ordinary request never takes a tie that feeds others, even if they're all off air.
 - One pool describes a whole plant, and ids needn't tell pools apart.
-- Asking again for the source that a destination already shows changes nothing, even if there's now a better way, and one release still lets go.
+- Asking again for the source that a destination already shows changes nothing, even if there's now a better way or one of its ties is out of service, and one release still lets go.
 - Releasing a destination that has no picture succeeds, and does nothing.
 - A destination keeps its on-air mark when it's released or loses its picture, and may be marked while it has none.
-- The override does what an ordinary request would, if that works. Otherwise it takes the way that blacks out the fewest on-air destinations, then the fewest in all, and then goes by an ordinary request's order.
+- A new tie is in service, and repeating a mark changes nothing. Marking an unknown tie is refused as an unknown tie, and such a tie isn't in service.
+- A tie that's out of service keeps its routes until they're released, replaced or lost. It's then free, and still out of service.
+- The override does what an ordinary request would, if that works. Otherwise, of the ways that it doesn't pass over, it takes the one that blacks out the fewest on-air destinations, then the fewest in all, and then goes by an ordinary request's order.
 - The destination that asks for an override is never reported or counted as lost, even if it was on a seized tie.
 - A lost destination stays dark until it's routed again, even after a tie comes free.
 - The engineer may name one or two ties to sacrifice, in either order, and naming one twice is naming it once. The override may then use only those, and what an ordinary request could before anything was switched. It needn't take them all.
-- A `sacrifice` that's on no way for the request is refused, even if no tie had to be seized.
+- A `sacrifice` that's out of service, or on no way for the request, is refused as unsuitable, even if no tie had to be seized.
 - If a request has several faults, an unknown source is reported first, then an unknown destination, and then an unsuitable `sacrifice`. An unknown `sacrifice` counts as unsuitable.
 - A record names a source, a destination and its ties in order from the source, or none if they're in one frame. It never chooses a tie, leaves nothing to switch, and isn't an override. The route is then like any other.
+- A record takes no notice of whether a tie is in service.
 - Recording the very route that a destination already has succeeds, and changes nothing.
 - Any other record is refused for the first of these that's true: the source is unknown, the destination is unknown, the ties are unsuitable, the destination has another route, either tie carries another source, or another tie carries this source between the same two frames as either. The last three each have their own words.
 - A record's ties are unsuitable unless they form a way, or there are none and the route is within one frame. So an unknown tie is unsuitable, and so are three ties, or two that leave a frame and come back to it.
