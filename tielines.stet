@@ -57,6 +57,7 @@ pub table Refusal               | message: Str {
   destination_has_another_route | "the destination already has another route"
   tie_has_another_source        | "a tie that was named carries another source"
   source_has_another_tie        | "another tie already carries the source between the same two frames"
+  unknown_tie                   | "the pool has no such tie"
 }
 
 Refusal is Shown {
@@ -74,9 +75,11 @@ pub type Pool {
   pictures: Groups<Source, Destination> = Groups.new(),
   first_ties: Groups<Tie, Destination> = Groups.new(),   // A route's first tie, or its only one.
   second_ties: Groups<Tie, Destination> = Groups.new(),  // Its tie out of a third frame, if any.
+  out_of_service: Set<TieId> = Set(),
 }
   claim @pictures.joins(@sources, @destinations)
   claim @first_ties.joins(@ties, @destinations) and @second_ties.joins(@ties, @destinations)
+  claim every tie in @out_of_service { @ties.has(tie) }
   claim every tie: TieId {
     if @ties.get(tie) is some(ends) {
       ends.from != ends.to and @frames.has(ends.from) and @frames.has(ends.to)
@@ -146,6 +149,12 @@ pub type Pool {
     }
   }
 
+  claim every pub method except [set_in_service] {
+    every tie: TieId {
+      if (old @ties).has(tie) { @is_in_service(tie) == (old self).is_in_service(tie) }
+    }
+  }
+
   claim every pub method { @keeps_equipment_of(old self) }
 
 // The claims about every method don't see a plain function, so only these methods, which each claim
@@ -212,6 +221,7 @@ pub fn Pool.add_tie(edit self, name: Str, from: FrameId, to: FrameId) -> TieId f
     gained_only(@ties, old @ties, result)
       and @ties.at(result) == Tie { name, from, to }
       and @feeds_nothing(result)
+      and @is_in_service(result)
       and identical(self, Pool { ..old self, ties: @ties, bundles: @bundles })
   }
 
@@ -274,6 +284,12 @@ pub fn Pool.is_on_air(self, destination: DestinationId) -> Bool {
   @destinations.get(destination) is some(found) and found.is_on_air
 }
 
+pub fn Pool.is_in_service(self, tie: TieId) -> Bool {
+  claim result == (@ties.has(tie) and not @out_of_service.has(tie))
+
+  @ties.has(tie) and not @out_of_service.has(tie)
+}
+
 // Changing the routes
 
 // Marks the destination as on air or off air. The mark stays through any change of route.
@@ -290,6 +306,22 @@ pub fn Pool.set_on_air(edit self, destination: DestinationId, is_on_air: Bool) f
 
   if not @destinations.has(destination) { fail :unknown_destination }
   @destinations.at(destination).is_on_air = is_on_air
+}
+
+// Takes the tie out of service, or puts it back. Its routes stay, so there's nothing to switch.
+pub fn Pool.set_in_service(edit self, tie: TieId, is_in_service: Bool) fails Refusal {
+  claim succeeds == (old @ties).has(tie)
+  claim if succeeds { @is_in_service(tie) == is_in_service } else { identical(self, old self) }
+  claim if fails { fails :unknown_tie }
+  claim every other: TieId {
+    other == tie or @is_in_service(other) == (old self).is_in_service(other)
+  }
+
+  claim identical(self, Pool { ..old self, out_of_service: @out_of_service })
+  claim if (old self).is_in_service(tie) == is_in_service { identical(self, old self) }
+
+  if not @ties.has(tie) { fail :unknown_tie }
+  if is_in_service { @out_of_service.swap_remove(tie) } else { @out_of_service.add(tie) }
 }
 
 // Routes the source to the destination, in place of whatever it showed. It may use a tie that
@@ -930,12 +962,13 @@ pub spec fn Pool.feeds_nothing(self, tie: TieId) -> Bool {
   every destination: DestinationId { not @feeds(tie, destination) }
 }
 
-// True if the equipment and the on-air marks are as they were.
+// True if the equipment and the marks are as they were.
 pub spec fn Pool.has_plant_of(self, before: Pool) -> Bool {
   identical(@frames, before.frames)
     and identical(@sources, before.sources)
     and identical(@destinations, before.destinations)
     and identical(@ties, before.ties)
+    and identical(@out_of_service, before.out_of_service)
 }
 
 // True if all the equipment that was there still is, as it was described. Marks may have changed.
@@ -1144,7 +1177,7 @@ pub spec fn Pool.is_true_reason(
     :unsuitable_tie => is_known and not @is_suitable(source, destination, reach)
     :frames_not_joined => is_known and not is_joined
     :no_free_tie => is_joined and not @can_route(source, destination)
-    :tie_within_one_frame | :unknown_frame => false
+    :tie_within_one_frame | :unknown_frame | :unknown_tie => false
     :destination_has_another_route | :tie_has_another_source | :source_has_another_tie => false
   }
 }

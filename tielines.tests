@@ -255,5 +255,6 @@ test "each refusal is put in its own words" {
     "destination_has_another_route: the destination already has another route",
     "tie_has_another_source: a tie that was named carries another source",
     "source_has_another_tie: another tie already carries the source between the same two frames",
+    "unknown_tie: the pool has no such tie",
   ]
 }

@@ -26,6 +26,7 @@ fn call_everything(edit pool: Pool) {
   _ = pool.add_destination("MON 1", any_id())
   _ = pool.add_tie("TIE 1", from: any_id(), to: any_id())
   pool.set_on_air(any_id(), true)
+  pool.set_in_service(any_id(), Random.below(2) == 0)
   pool.record(any_id(), any_id(), [])
   pool.record(any_id(), any_id(), [any_id()])
   pool.record(any_id(), any_id(), [any_id(), any_id()])
@@ -41,6 +42,7 @@ fn call_everything(edit pool: Pool) {
   _ = pool.source_on(any_id())
   _ = pool.destinations_fed_by(any_id())
   _ = pool.is_free(any_id())
+  _ = pool.is_in_service(any_id())
   _ = pool.ties_for(any_id(), any_id())
 }
 

@@ -5,7 +5,7 @@ import tielines { DestinationId, FrameId, Pool, Seizure, SourceId, Tie, TieId }
 // UP 1 and UP 2 run from Studio to Hub, and DOWN 1 and DOWN 2 from Hub to Control. Every source but
 // BARS is in Studio, and every destination but REC is in Control. Those two are in Hub, and PROGRAM
 // is on air.
-data Plant {
+pub data Plant {
   pool: Pool,
   studio: FrameId,
   hub: FrameId,
@@ -24,7 +24,7 @@ data Plant {
   mon_2: DestinationId,
 }
 
-fn Plant.new() -> Plant {
+pub fn Plant.new() -> Plant {
   var pool = Pool.new()
   studio = pool.add_frame("Studio")
   hub = pool.add_frame("Hub")
@@ -194,7 +194,7 @@ test "a request gets its whole way or nothing, and the override takes just the t
 }
 
 // CAM 4 is on PROGRAM by UP 1 and DOWN 1, and NEWS is on MON 1 by UP 2 and DOWN 2.
-fn Plant.busy() -> Plant {
+pub fn Plant.busy() -> Plant {
   var plant = Plant.new()
   _ = plant.pool.route(plant.cam_4, plant.program)
   _ = plant.pool.route(plant.news, plant.mon_1)
