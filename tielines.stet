@@ -47,7 +47,7 @@ pub data Seizure { route: Route, lost: List<DestinationId> }
 
 // Why a call was refused. A refused call changes nothing.
 pub table Refusal               | message: Str {
-  no_free_tie                   | "every way between the two frames needs a tie that's in use"
+  no_free_tie                   | "every way between the two frames needs a tie that's in use or out of service, or the source is still on one that's out of service"
   frames_not_joined             | "no way of one or two ties runs from the source's frame to the destination's"
   unsuitable_tie                | "the ties named don't fit a way between the two frames"
   tie_within_one_frame          | "a tie has to join two different frames"
@@ -134,6 +134,17 @@ pub type Pool {
       every tie: TieId {
         if (old self).is_on_air(destination) and (old self).feeds(tie, destination) {
           @feeds_nothing(tie) or @source_on(tie) == (old self).source_on(tie)
+        }
+      }
+    }
+  }
+
+  // No request switches a tie that's out of service, or puts another destination on it.
+  claim every pub method except [record] {
+    every destination: DestinationId {
+      every tie: TieId {
+        if @feeds(tie, destination) and not (old self).is_in_service(tie) {
+          @is_undisturbed(destination, old self)
         }
       }
     }
@@ -324,9 +335,9 @@ pub fn Pool.set_in_service(edit self, tie: TieId, is_in_service: Bool) fails Ref
   if is_in_service { @out_of_service.swap_remove(tie) } else { @out_of_service.add(tie) }
 }
 
-// Routes the source to the destination, in place of whatever it showed. It may use a tie that
-// carries the source, a free one, or one that the destination has to itself while off air, and it
-// takes the way that switches the fewest. If it fails, the destination keeps its picture.
+// Routes the source to the destination, in place of whatever it showed. It may use a tie in service
+// that carries the source, is free, or is the destination's own while off air, and it takes the way
+// that switches the fewest. If it fails, the destination keeps its picture.
 pub fn Pool.route(edit self, source: SourceId, destination: DestinationId) -> Route fails Refusal {
   claim succeeds == (old self).can_route(source, destination)
   claim if fails { identical(self, old self) }
@@ -378,7 +389,10 @@ pub fn Pool.record(edit self, source: SourceId, destination: DestinationId, thro
   } else if any tie in through { (old self).carries_another_source(tie, source) } {
     fails :tie_has_another_source
   } else if any tie in through { (old self).goes_by_another_tie(source, tie) } {
-    fails :source_has_another_tie and @can_route(source, destination)
+    fails :source_has_another_tie
+      and (@can_route(source, destination)
+        or @is_stranded(source)
+        or any tie in through { not @is_in_service(tie) })
   } else {
     succeeds
   }
@@ -414,7 +428,10 @@ pub fn Pool.record(edit self, source: SourceId, destination: DestinationId, thro
     fail :tie_has_another_source
   }
 
-  prove @is_open(source, destination, through, :ordinary)
+  prove if not @is_stranded(source) and every tie in through { @is_in_service(tie) } {
+    @is_open(source, destination, through, :ordinary)
+  }
+
   proof @parts_agree(source, destination, through)
   if through.any(tie => @is_carried_beside(source, tie)) { fail :source_has_another_tie }
 
@@ -436,7 +453,8 @@ pub fn Pool.release(edit self, destination: DestinationId) fails Refusal {
 // The emergency override. It does what `route` would, but where that finds no free tie, it takes
 // ties that are in use, even if they feed the air. It takes the way that blacks out the fewest
 // on-air destinations, and then the fewest in all. If the caller names one or two to sacrifice, it
-// may use only those and what `route` may.
+// may use only those and what `route` may. It passes over a tie that's out of service, as `route`
+// does.
 pub restricted fn Pool.seize(
   edit self,
   source: SourceId,
@@ -448,7 +466,7 @@ pub restricted fn Pool.seize(
 
   spec allowed = Reach.override(sacrifice, second_sacrifice)
 
-  // With no tie named, every way is open to it, however busy the ties are.
+  // With no tie named, it doesn't matter how busy the ties are.
   claim succeeds
     == ((old self).is_suitable(source, destination, allowed)
       and any way: List<TieId> { (old self).is_open(source, destination, way, allowed) })
@@ -519,13 +537,14 @@ pub restricted fn Pool.seize(
 
 // Choosing a way
 
-// Which ties a request may switch, besides a free one, or its destination's own while off air.
+// Which ties in service a request may switch, besides a free one, or its destination's own while
+// off air.
 pub type Reach =
   | ordinary                  // None.
   | override(TieId?, TieId?)  // Those that are named, or any tie if neither is.
 
 // Returns the ties that are on any way from the source to the destination, whether or not they're
-// in use, in the order they were added.
+// in use or in service, in the order they were added.
 pub fn Pool.ties_for(self, source: SourceId, destination: DestinationId) -> List<TieId>
     fails Refusal {
   claim succeeds == (@sources.has(source) and @destinations.has(destination))
@@ -699,12 +718,18 @@ fn Pool.contending_ways(
 ) -> List<List<TieId>> {
   proved require from != to
   proved require @sources.get(source)?.frame == from and @destinations.get(destination)?.frame == to
+  proved require @source_at(destination) != source
   claim every way in result { @is_contending(source, destination, way, reach) }
   claim every way: List<TieId> {
     if @is_open(source, destination, way, reach) { @has_match(result, way, source) }
   }
 
-  var ways = @contenders(from, to, source, destination, reach).map(tie => List.filled(1, tie))
+  // A source gets no fresh tie once it has reached the frame, even by a tie that's out of service.
+  // If it came by ties in service, sharing those is the best way anyhow.
+  must_reuse = @is_on_tie_out_of_service(source) and @has_reached(source, to)
+
+  direct = @contenders(from, to, source, destination, reach, must_reuse)
+  var ways = direct.map(tie => List.filled(1, tie))
   thirds = @frames.ids()
   for at, third in thirds {
     invariant every way in ways { @is_contending(source, destination, way, reach) }
@@ -715,8 +740,8 @@ fn Pool.contending_ways(
       }
     }
 
-    firsts = @contenders(from, third, source, destination, reach)
-    seconds = @contenders(third, to, source, destination, reach)
+    firsts = @contenders(from, third, source, destination, reach, must_reuse)
+    seconds = @contenders(third, to, source, destination, reach, must_reuse)
     through = pairs(firsts, seconds)
     prove every way: List<TieId> {
       if @is_open(source, destination, way, reach)
@@ -735,6 +760,20 @@ fn Pool.contending_ways(
   ways
 }
 
+// True if a tie that's out of service carries the source.
+fn Pool.is_on_tie_out_of_service(self, source: SourceId) -> Bool {
+  claim result == @is_stranded(source)
+
+  @out_of_service.any(tie => @source_on(tie) == source)
+}
+
+// True if a tie carries the source into the frame.
+fn Pool.has_reached(self, source: SourceId, frame: FrameId) -> Bool {
+  claim result == any tie: TieId { @source_on(tie) == source and @ties.get(tie)?.to == frame }
+
+  @frames.ids().any(from => @ties_between(from, frame).any(tie => @source_on(tie) == source))
+}
+
 fn pairs(firsts: [TieId], seconds: [TieId]) -> List<List<TieId>> {
   claim every way in result { way.size == 2 and firsts.has(way[0]) and seconds.has(way[1]) }
   claim every first in firsts {
@@ -745,8 +784,8 @@ fn pairs(firsts: [TieId], seconds: [TieId]) -> List<List<TieId>> {
 }
 
 // Returns the ties between two frames that the best way might use. One that carries the source
-// beats all the rest, and so does the first free one otherwise, which keeps the ways to compare
-// few.
+// beats all the rest, and so does the first free one in service otherwise, which keeps the ways to
+// compare few.
 fn Pool.contenders(
   self,
   from: FrameId,
@@ -754,7 +793,10 @@ fn Pool.contenders(
   source: SourceId,
   destination: DestinationId,
   reach: Reach,
+  must_reuse: Bool,
 ) -> List<TieId> {
+  proved require @source_at(destination) != source
+  proved require must_reuse == (@is_stranded(source) and @has_arrived(source, destination))
   claim every tie in result {
     @runs(tie, from, to) and @may_use(tie, source, destination, reach) and @is_thrifty(tie, source)
   }
@@ -767,12 +809,17 @@ fn Pool.contenders(
 
   proof @carriers_are_alone(source)
   ties = @ties_between(from, to)
-  if ties.first_where(tie => @source_on(tie) == source) is some(tie) { return [tie] }
-  if ties.first_where(tie => @is_free(tie)) is some(tie) { return [tie] }
-  ties.filter(tie => @may_switch(tie, destination, reach))
+  if ties.first_where(tie => @source_on(tie) == source) is some(tie) {
+    // No source takes two ties between the same frames, so no other can stand in for this one.
+    return if @is_in_service(tie) { [tie] } else { [] }
+  }
+
+  if must_reuse { return [] }
+  if ties.first_where(tie => @is_free(tie) and @is_in_service(tie)) is some(tie) { return [tie] }
+  ties.filter(tie => @may_switch(tie, destination, reach) and @is_in_service(tie))
 }
 
-// True if the request may switch this tie, which is in use.
+// True if the request may switch this tie, which is in use, so long as it's in service.
 fn Pool.may_switch(self, tie: TieId, destination: DestinationId, reach: Reach) -> Bool {
   claim result
     == ((@feeds_only(tie, destination) and not @is_on_air(destination))
@@ -962,6 +1009,8 @@ pub spec fn Pool.feeds_nothing(self, tie: TieId) -> Bool {
   every destination: DestinationId { not @feeds(tie, destination) }
 }
 
+pub spec fn Pool.is_spare(self, tie: TieId) -> Bool { @feeds_nothing(tie) and @is_in_service(tie) }
+
 // True if the equipment and the marks are as they were.
 pub spec fn Pool.has_plant_of(self, before: Pool) -> Bool {
   identical(@frames, before.frames)
@@ -1059,6 +1108,7 @@ pub spec fn Pool.is_open(
     and every tie in way { @may_use(tie, source, destination, reach) }
 }
 
+// A tie that's out of service is only for those who already have the source by it.
 pub spec fn Pool.may_use(
   self,
   tie: TieId,
@@ -1066,11 +1116,29 @@ pub spec fn Pool.may_use(
   destination: DestinationId,
   reach: Reach,
 ) -> Bool {
-  @source_on(tie) == source
-    or @feeds_nothing(tie)
+  if @source_on(tie) == source { return @is_in_service(tie) or @feeds(tie, destination) }
+  if not @is_in_service(tie) or @would_double_up(tie, source, destination) { return false }
+
+  @feeds_nothing(tie)
     or (@feeds_only(tie, destination) and not @is_on_air(destination))
     or reach == :override(none, none)
     or reach.names(tie)
+}
+
+// True if a tie that's out of service carries the source.
+pub spec fn Pool.is_stranded(self, source: SourceId) -> Bool {
+  any tie: TieId { @source_on(tie) == source and not @is_in_service(tie) }
+}
+
+// True if a stranded source can't have this tie fresh, since it has already reached the
+// destination's frame, or runs between the same two frames. Any other source would share that tie.
+pub spec fn Pool.would_double_up(
+  self,
+  tie: TieId,
+  source: SourceId,
+  destination: DestinationId,
+) -> Bool {
+  @is_stranded(source) and (@has_arrived(source, destination) or @goes_by_another_tie(source, tie))
 }
 
 pub spec fn Reach.names(self, tie: TieId) -> Bool {
@@ -1184,7 +1252,7 @@ pub spec fn Pool.is_true_reason(
 
 // True if the destination now shows the source by this route, and the route is what it says it is.
 // A fresh tie is only taken if none carried the source to the destination's frame, or between the
-// same two frames, and is only one in use if none between those was free.
+// same two frames. It's in service, and is only one in use if no such tie between those was free.
 pub spec fn Pool.has_routed(
   self,
   source: SourceId,
@@ -1199,11 +1267,12 @@ pub spec fn Pool.has_routed(
       match leg {
         :reused(tie) => before.source_on(tie) == source
         :fresh(tie) => before.source_on(tie) != source
+          and before.is_in_service(tie)
           and not before.has_arrived(source, destination)
           and every other: TieId {
             if before.are_parallel(tie, other) {
               before.source_on(other) != source
-                and (before.feeds_nothing(tie) or not before.feeds_nothing(other))
+                and (before.feeds_nothing(tie) or not before.is_spare(other))
             }
           }
       }

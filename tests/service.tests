@@ -1,6 +1,6 @@
 // Ties that are taken out of service, in the plant of hub.tests.
 import idmap { Id }
-import tielines { Tie }
+import tielines { Seizure, Tie }
 import ./hub { Plant }
 
 test "a new tie is in service, and repeating a mark changes nothing" {
@@ -29,4 +29,99 @@ test "a record takes no notice of the mark, and leaves it alone" {
   pool.set_in_service(up_1, false)
   pool.set_in_service(up_1, true)
   expect pool.is_in_service(up_1)
+}
+
+test "a request passes over a tie that's out of service, until it's put back" {
+  var Plant { pool, up_1, up_2, down_1, cam_4, news, rec, program, .. } = Plant.new()
+  pool.set_in_service(up_1, false)
+  expect pool.route(cam_4, program) == [:fresh(up_2), :fresh(down_1)]
+  expect pool.route(news, rec) fails :no_free_tie
+
+  pool.set_in_service(up_1, true)
+  expect pool.route(news, rec) == [:fresh(up_1)]
+}
+
+test "a tie keeps its routes when it's taken out, and is then free and still out of service" {
+  var Plant { pool, up_1, down_1, down_2, cam_4, bars, program, mon_1, .. } = Plant.new()
+  _ = pool.route(cam_4, program)
+  pool.set_in_service(down_1, false)
+  expect pool.source_at(program) == cam_4 and pool.ties_feeding(program) == [up_1, down_1]
+  expect pool.route(cam_4, program) == [:reused(up_1), :reused(down_1)]
+  expect pool.seize(cam_4, program) == Seizure { route: [:reused(up_1), :reused(down_1)], lost: [] }
+
+  pool.release(program)
+  expect pool.is_free(down_1) and not pool.is_in_service(down_1)
+  expect pool.route(bars, mon_1) == [:fresh(down_2)]
+}
+
+test "a destination can't switch its own tie while that's out of service" {
+  var Plant { pool, up_2, down_2, news, clock, mon_1, .. } = Plant.busy()
+  pool.set_in_service(down_2, false)
+  expect pool.route(clock, mon_1) fails :no_free_tie
+  expect pool.source_at(mon_1) == news
+
+  pool.set_in_service(down_2, true)
+  expect pool.route(clock, mon_1) == [:fresh(up_2), :fresh(down_2)]
+}
+
+test "the override passes over a tie that's out of service, even if that blacks out the air" {
+  var Plant { pool, up_1, up_2, news, clock, rec, program, mon_1, .. } = Plant.busy()
+  pool.set_in_service(up_2, false)
+  expect pool.seize(clock, rec) == Seizure { route: [:fresh(up_1)], lost: [program] }
+  expect pool.source_at(mon_1) == news
+}
+
+test "frames are still joined by ties that are out of service" {
+  var Plant { pool, up_1, up_2, down_1, cam_4, bars, rec, program, .. } = Plant.new()
+  for tie in [up_1, up_2] { pool.set_in_service(tie, false) }
+  expect pool.route(cam_4, rec) fails :no_free_tie
+  expect pool.seize(cam_4, rec) fails :no_free_tie
+  expect pool.ties_for(cam_4, rec) == [up_1, up_2]
+  expect pool.route(bars, program) == [:fresh(down_1)]
+}
+
+test "a request goes round a direct tie that's out of service, and stays when it's put back" {
+  var Plant { pool, studio, control, up_1, down_1, cam_4, news, program, mon_1, .. } = Plant.new()
+  direct = pool.add_tie("DIRECT", from: studio, to: control)
+  pool.set_in_service(direct, false)
+  expect pool.route(cam_4, program) == [:fresh(up_1), :fresh(down_1)]
+
+  pool.set_in_service(direct, true)
+  expect pool.ties_feeding(program) == [up_1, down_1]
+  expect pool.route(news, mon_1) == [:fresh(direct)]
+}
+
+// These are about NOTES.md's open question.
+
+test "a source that reaches the frame by a tie that's out of service gets no fresh tie" {
+  var Plant { pool, studio, control, up_1, down_1, cam_4, program, mon_1, .. } = Plant.new()
+  _ = pool.route(cam_4, program)
+  direct = pool.add_tie("DIRECT", from: studio, to: control)
+  pool.set_in_service(each(up_1, down_1), false)
+  expect pool.route(cam_4, mon_1) fails :no_free_tie
+  expect pool.seize(cam_4, mon_1, each(none, direct)) fails :no_free_tie
+
+  pool.release(program)
+  expect pool.route(cam_4, program) == [:fresh(direct)]
+  expect pool.route(cam_4, mon_1) == [:reused(direct)]
+}
+
+test "a source gets no tie beside its own that's out of service, but may go another way" {
+  var Plant { pool, studio, control, up_1, cam_4, rec, program, .. } = Plant.new()
+  _ = pool.route(cam_4, rec)
+  pool.set_in_service(up_1, false)
+  expect pool.route(cam_4, program) fails :no_free_tie
+  expect pool.seize(cam_4, program) fails :no_free_tie
+
+  direct = pool.add_tie("DIRECT", from: studio, to: control)
+  expect pool.route(cam_4, program) == [:fresh(direct)]
+}
+
+test "of a source's two ways into a frame, a request shares the one that's in service" {
+  var Plant { pool, studio, control, up_1, down_1, cam_4, program, mon_1, mon_2, .. } = Plant.new()
+  direct = pool.add_tie("DIRECT", from: studio, to: control)
+  pool.record(cam_4, program, [direct])
+  pool.record(cam_4, mon_1, [up_1, down_1])
+  pool.set_in_service(direct, false)
+  expect pool.route(cam_4, mon_2) == [:reused(up_1), :reused(down_1)]
 }
