@@ -49,7 +49,7 @@ pub data Seizure { route: Route, lost: List<DestinationId> }
 pub table Refusal               | message: Str {
   no_free_tie                   | "every way between the two frames needs a tie that's in use or out of service, or the source is still on one that's out of service"
   frames_not_joined             | "no way of one or two ties runs from the source's frame to the destination's"
-  unsuitable_tie                | "the ties named don't fit a way between the two frames"
+  unsuitable_tie                | "the ties named don't fit a way between the two frames, or one to sacrifice is out of service"
   tie_within_one_frame          | "a tie has to join two different frames"
   unknown_frame                 | "the pool has no such frame"
   unknown_source                | "the pool has no such source"
@@ -674,7 +674,7 @@ fn Pool.way_to_seize(
 fn Pool.may_name(self, sacrifice: TieId?, source: SourceId, destination: DestinationId) -> Bool
     fails Refusal {
   tie = sacrifice else return true
-  @ties_for(source, destination).has(tie)
+  @ties_for(source, destination).has(tie) and @is_in_service(tie)
 }
 
 // Returns the way that a request should take, or none if there's none that it may use.
@@ -1175,7 +1175,7 @@ pub spec fn Pool.cost(
   (@toll(way, source, asking), @effort(way, source))
 }
 
-// True if each tie that's named for sacrifice is on some way for the request.
+// True if each tie that's named for sacrifice is in service, and on some way for the request.
 pub spec fn Pool.is_suitable(
   self,
   source: SourceId,
@@ -1183,7 +1183,9 @@ pub spec fn Pool.is_suitable(
   reach: Reach,
 ) -> Bool {
   every tie: TieId {
-    if reach.names(tie) { @is_on_a_way(source, destination, tie) }
+    if reach.names(tie) {
+      @is_in_service(tie) and @is_on_a_way(source, destination, tie)
+    }
   }
 }
 

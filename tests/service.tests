@@ -71,6 +71,20 @@ test "the override passes over a tie that's out of service, even if that blacks 
   expect pool.source_at(mon_1) == news
 }
 
+test "a tie that's out of service can't be named to sacrifice, even if none is needed" {
+  var Plant { pool, up_1, up_2, cam_4, clock, rec, .. } = Plant.busy()
+  pool.set_in_service(up_2, false)
+  source = each(clock, cam_4)
+  expect pool.seize(source, rec, up_2) fails :unsuitable_tie
+  expect pool.seize(source, rec, up_1, up_2) fails :unsuitable_tie
+}
+
+test "a named tie isn't enough if the rest of its way is out of service" {
+  var Plant { pool, up_1, down_1, down_2, clock, mon_2, .. } = Plant.busy()
+  for tie in [down_1, down_2] { pool.set_in_service(tie, false) }
+  expect pool.seize(clock, mon_2, up_1) fails :no_free_tie
+}
+
 test "frames are still joined by ties that are out of service" {
   var Plant { pool, up_1, up_2, down_1, cam_4, bars, rec, program, .. } = Plant.new()
   for tie in [up_1, up_2] { pool.set_in_service(tie, false) }
