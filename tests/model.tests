@@ -16,13 +16,14 @@ type Step =
   | seize(Size, Size, Size?, Size?)
   | release(Size)
   | set_on_air(Size, Bool)
+  | set_in_service(Size, Bool)
 
 // A route's legs, and then the destinations that lost their picture.
 type Answer = done | routed(List<ModelLeg>, List<Int>) | refused(Refusal)
 
 data ModelLeg { tie: Int, is_fresh: Bool }
 
-data ModelTie { from: Int, to: Int, source: Int? = none, fed: List<Int> = [] }
+data ModelTie { from: Int, to: Int, source: Int? = none, fed: List<Int> = [], is_out: Bool = false }
 
 data Model {
   frame_count: Int = 0,
@@ -55,6 +56,7 @@ fn Model.apply(edit self, step: Step) -> Answer {
       return @request(source, destination, true, [a, b].filter_map(named => named.map(n => Int(n))))
     :release(destination) => @let_go(destination)
     :set_on_air(destination, is_on_air) => @on_air[destination] = is_on_air
+    :set_in_service(n, is_in_service) => @ties[n].is_out = not is_in_service
   }
 
   :done
@@ -69,6 +71,7 @@ fn Model.refusal_of_ids(self, step: Step) -> Refusal? {
     :route(_, n) | :record(_, n, _) | :seize(_, n, _, _) if n >= @pictures.size =>
       :unknown_destination
     :release(n) | :set_on_air(n, _) if n >= @pictures.size => :unknown_destination
+    :set_in_service(n, _) if n >= @ties.size => :unknown_tie
     else => none
   }
 }
@@ -129,11 +132,18 @@ fn Model.ways_for(self, source: Int, destination: Int) -> List<List<Int>> {
 }
 
 fn Model.decide(self, source: Int, destination: Int, is_override: Bool, named: [Int]) -> Answer {
-  ways = @ways_for(source, destination)
-  if named.any(n => not ways.any(way => way.has(n))) { return :refused(:unsuitable_tie) }
+  all_ways = @ways_for(source, destination)
+  if named.any(n => not all_ways.any(way => way.has(n)) or @ties[n].is_out) {
+    return :refused(:unsuitable_tie)
+  }
+
   if @source_frames[source] == @destination_frames[destination] { return :routed([], []) }
   if @pictures[destination] == source { return @taking(@ways[destination], source, destination) }
-  if ways.is_empty() { return :refused(:frames_not_joined) }
+  if all_ways.is_empty() { return :refused(:frames_not_joined) }
+
+  ways = all_ways.filter(way => {
+    way.all(n => not @ties[n].is_out and not @breaks_a_rule(n, source, destination))
+  })
 
   open = ways.filter(way => way.all(n => @may_use(n, source, destination)))
   if open.min_by(way => @rank(way, source)) is some(way) {
@@ -152,6 +162,15 @@ fn Model.decide(self, source: Int, destination: Int, is_override: Bool, named: [
   })
 
   if best is some(way) { @taking(way, source, destination) } else { :refused(:no_free_tie) }
+}
+
+// True if giving the source this tie would break rule 3 or 14 of NOTES.md.
+fn Model.breaks_a_rule(self, n: Int, source: Int, destination: Int) -> Bool {
+  wanted = @ties[n]
+  wanted.source != source and @ties.any(tie => {
+    is_parallel = tie.from == wanted.from and tie.to == wanted.to
+    tie.source == source and (is_parallel or tie.to == @destination_frames[destination])
+  })
 }
 
 fn Model.taking(self, way: [Int], source: Int, destination: Int) -> Answer {
@@ -230,6 +249,7 @@ fn Real.apply(edit self, step: Step) -> Answer {
     }
     :release(destination) => @pool.release(id_of(@destinations, destination))
     :set_on_air(n, is_on_air) => @pool.set_on_air(id_of(@destinations, n), is_on_air)
+    :set_in_service(n, is_in_service) => @pool.set_in_service(id_of(@ties, n), is_in_service)
   }
 
   :done
@@ -268,6 +288,7 @@ fn expect_same_state(real: Real, model: Model) {
   for n, tie in real.ties {
     expect real.pool.source_on(tie) == model.ties[n].source.map(source => real.sources[source])
     expect real.pool.is_free(tie) == model.ties[n].fed.is_empty()
+    expect real.pool.is_in_service(tie) == not model.ties[n].is_out
     fed = real.pool.destinations_fed_by(tie).map(id => number_of(real.destinations, id))
     expect fed.sorted() == model.ties[n].fed.sorted()
   }
@@ -305,6 +326,7 @@ fn Step.in_small_plant(self) -> Step {
       :seize(source % 8, destination % 8, a.map(n => n % 6), b.map(n => n % 6))
     :release(destination) => :release(destination % 8)
     :set_on_air(destination, is_on_air) => :set_on_air(destination % 8, is_on_air)
+    :set_in_service(n, is_in_service) => :set_in_service(n % 6, is_in_service)
   }
 }
 
@@ -419,6 +441,25 @@ test "the pool agrees with the model in a mesh of frames" (seed: u64) {
   expect_agreement(meshed_plant(seed))
 }
 
+// Marks a tie now and then among the steps, so that about a quarter come to be out of service.
+fn with_bad_cables(steps: [Step], seed: u64) -> List<Step> {
+  var rng = random.new(~seed), model = Model {}, marked = List<Step>()
+  for step in steps {
+    _ = model.apply(step)
+    marked.push(step)
+    if rng.below(6) == 0 {
+      marked.push(:set_in_service(rng.below(model.ties.size + 1), rng.below(4) > 0))
+    }
+  }
+
+  marked
+}
+
+test "the pool agrees with the model while ties go out of service and come back" (seed: u64) {
+  steps = if each(false, true) { meshed_plant(seed) } else { growing_plant(seed) }
+  expect_agreement(with_bad_cables(steps, seed))
+}
+
 // What a frame has connected to a tie or a destination.
 type Input = nothing | source(Int) | tie(Int)
 
@@ -433,9 +474,9 @@ fn picture_from(input: Input, into_ties: Map<Int, Input>) -> Int? {
 }
 
 // This has no model of the pool, so it doesn't share a misreading of the rules with one.
-test "switching what each answer says gives every destination its picture" (seed: u64) {
+fn expect_right_pictures(steps: [Step]) {
   var real = Real {}, into_ties = Map<Int, Input>(), into_destinations = Map<Int, Input>()
-  for step in meshed_plant(seed).filter(step => step is not :record(_, _, _)) {
+  for step in steps.filter(step => step is not :record(_, _, _)) {
     answer = real.apply(step) catch refusal { Answer.refused(refusal) }
     if step is :release(destination) { into_destinations[destination] = :nothing }
     if step is :route(source, destination) | :seize(source, destination, _, _)
@@ -444,6 +485,7 @@ test "switching what each answer says gives every destination its picture" (seed
 
       var input = Input.source(source)
       for leg in legs {
+        expect not leg.is_fresh or real.pool.is_in_service(real.ties[leg.tie])
         if leg.is_fresh { into_ties[leg.tie] = input }
         input = :tie(leg.tie)
       }
@@ -456,6 +498,11 @@ test "switching what each answer says gives every destination its picture" (seed
       expect real.pool.source_at(destination) == seen.map(source => real.sources[source])
     }
   }
+}
+
+test "switching what each answer says gives every destination its picture" (seed: u64) {
+  steps = meshed_plant(seed)
+  expect_right_pictures(if each(false, true) { with_bad_cables(steps, seed) } else { steps })
 }
 
 // Describes the plant to a new pool, and then records its routes and marks in a shuffled order.
@@ -476,6 +523,10 @@ fn Real.restarted(self, edit rng: random.Rng) -> Real {
     }
   }
 
+  for n, tie in @ties {
+    if not @pool.is_in_service(tie) { live.push(:set_in_service(n, false)) }
+  }
+
   rng.shuffle(edit live)
   var restarted = Real {}
   for step in plant + live { expect restarted.apply(step) == :done }
@@ -484,7 +535,8 @@ fn Real.restarted(self, edit rng: random.Rng) -> Real {
 
 test "a pool that's restarted now and then answers as one that never was" (seed: u64) {
   var rng = random.new(seed), steady = Real {}, restarted = Real {}, model = Model {}
-  for step in if each(false, true) { meshed_plant(seed) } else { growing_plant(seed) } {
+  steps = if each(false, true) { meshed_plant(seed) } else { growing_plant(seed) }
+  for step in if each(false, true) { with_bad_cables(steps, seed) } else { steps } {
     if rng.below(50) == 0 { restarted = restarted.restarted(edit rng) }
 
     expected = steady.apply(step) catch refusal { Answer.refused(refusal) }
