@@ -56,7 +56,15 @@ fn main() -> u8 {
     _ = pool.seize(cameras[n], monitor) catch _ { panic("refused") }
   })
 
-  if [direct, round_about, refused].all(each => each < 1ms) { 0 } else { 1 }
+  // A request looks for its source on every tie that's out of service.
+  for tie in pool.ties.ids() { pool.set_in_service(tie, false) }
+  latecomer = pool.add_source("CAM", studio)
+  out_of_service = timed("refused, all out of service", _ => {
+    _ = pool.route(latecomer, monitor) catch _ { return }
+    panic("a tie that's out of service was taken")
+  })
+
+  if [direct, round_about, refused, out_of_service].all(each => each < 1ms) { 0 } else { 1 }
 }
 
 // Gives each of the ties a source and destinations of its own.
