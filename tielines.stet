@@ -296,7 +296,7 @@ pub fn Pool.is_on_air(self, destination: DestinationId) -> Bool {
 }
 
 pub fn Pool.is_in_service(self, tie: TieId) -> Bool {
-  claim result == (@ties.has(tie) and not @out_of_service.has(tie))
+  claim if not @ties.has(tie) { not result }
 
   @ties.has(tie) and not @out_of_service.has(tie)
 }

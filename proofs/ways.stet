@@ -1,12 +1,13 @@
 // Why comparing just the contenders finds the best way.
 part of tielines
 
-// True if no tie beside this one carries the source, and it's only switched in use if none is free.
+// True if no tie beside this one carries the source, and it's only switched in use if none is
+// spare.
 spec fn Pool.is_thrifty(self, tie: TieId, source: SourceId) -> Bool {
   every other: TieId {
     if @are_parallel(tie, other) {
       @source_on(other) != source
-        and (@source_on(tie) == source or @feeds_nothing(tie) or not @feeds_nothing(other))
+        and (@source_on(tie) == source or @feeds_nothing(tie) or not @is_spare(other))
     }
   }
 }
@@ -158,10 +159,12 @@ proof fn Pool.is_harmless(self, source: SourceId, destination: DestinationId, wa
   claim every reach: Reach { @is_open(source, destination, way, reach) }
 }
 
-// A tie that brings the source to the destination's frame ends a way that needs no switching.
+// A tie that brings the source to the destination's frame ends a way that needs no switching. It's
+// open unless the source is stranded, and then no fresh tie is.
 proof fn Pool.arrived_way(self, source: SourceId, destination: DestinationId, tie: TieId) {
   require @source_on(tie) == source and @ties.get(tie)?.to == @destinations.get(destination)?.frame
   require @sources.get(source)?.frame != @destinations.get(destination)?.frame
+  require not @is_stranded(source)
   claim any way: List<TieId> {
     @is_open(source, destination, way, :ordinary) and @effort(way, source).0 == 0
   }
@@ -179,12 +182,14 @@ proof fn Pool.arrived_way(self, source: SourceId, destination: DestinationId, ti
 
 proof fn Pool.arrived_is_open(self, source: SourceId, destination: DestinationId) {
   claim if @has_arrived(source, destination)
+      and not @is_stranded(source)
       and @sources.get(source)?.frame != @destinations.get(destination)?.frame {
     any way: List<TieId> {
       @is_open(source, destination, way, :ordinary) and @effort(way, source).0 == 0
     }
   }
 
+  if @is_stranded(source) { return }
   if @sources.get(source)?.frame == @destinations.get(destination)?.frame { return }
   tie = @ties.ids().first_where(tie => {
     @source_on(tie) == source and @ties.get(tie)?.to == @destinations.get(destination)?.frame
@@ -208,6 +213,7 @@ proof fn Pool.reuses_what_is_there(
     return
   }
 
+  if @is_stranded(source) { return }
   @arrived_is_open(source, destination)
   @is_harmless(source, destination, way)
   prove every other: List<TieId> {
