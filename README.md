@@ -42,15 +42,16 @@ demo/main.stet plays a longer shift, with an emergency in it.
 | `record(source, destination, through)` | Takes up a route that's already switched, by the ties `through`, in order from the source, or by `[]` within one frame. See "After a restart". |
 | `release(destination)` | Takes its picture away. A tie is freed when its last destination lets go. |
 | `set_on_air(destination, is_on_air)` | Marks it as on air or off air. |
+| `set_in_service(tie, is_in_service)` | Takes a tie out of service, or puts it back. It fails with `:unknown_tie`. See "A bad cable". |
 | `seize(source, destination, sacrifice, second_sacrifice)` | The override, below. The last two are optional. |
 | `source_at`, `ties_feeding`, `is_on_air` | Tell you about a destination. Its ties are in order from the source. |
-| `source_on`, `destinations_fed_by`, `is_free` | Tell you about a tie. It feeds every destination whose route uses it, near or far. |
-| `ties_for(source, destination)` | Lists the ties on any way for a route, in use or not, in the order they were added. |
+| `source_on`, `destinations_fed_by`, `is_free`, `is_in_service` | Tell you about a tie. It feeds every destination whose route uses it, near or far. |
+| `ties_for(source, destination)` | Lists the ties on any way for a route, in the order they were added, even if they're in use or out of service. |
 | `frames`, `sources`, `destinations`, `ties` | The equipment, as read-only `IdMap`s. |
 
 Carry out each call's switching before you make the next call. That includes `release`: switch the destination away, or it'll show whatever its old tie carries next.
 
-With 16 frames, and 32 ties from each to each, a request takes about 5 µs, and a refusal about 50 µs when every tie is busy. An override then takes about 3 ms, with four destinations on each tie. It compares every way, so its time and memory grow with the ties into a third frame times the ties out of it: 256 of each take about 12 ms, and 2,560 of each take 0.75 s and 400 MB.
+With 16 frames, and 32 ties from each to each, a request takes about 5 µs, and a refusal about 50 µs when every tie is busy, or 70 µs if they're all out of service too. With every tie busy, an override takes about 3 ms, with four destinations on each tie. It compares every way, so its time and memory grow with the ties into a third frame times the ties out of it: 256 of each take about 12 ms, and 2,560 of each take 0.75 s and 400 MB.
 
 ## Through a hub
 A *way* from one frame to another is one tie, or two end to end through any third frame, and never three. A route lists its ties from the source, and each fresh one has to be switched in the frame that it leaves.
@@ -96,7 +97,7 @@ PROGRAM needs a switch in all three frames. REC then shares UP 1, and needs just
     In Control, connect DOWN 1 to PROGRAM
     In Hub, connect UP 1 to REC
 
-A request may use a tie that carries its source, a free one, or one that its destination has to itself while off air. Of the ways that it may use, it takes the one that:
+A request may use a tie in service that carries its source, a free one, or one that its destination has to itself while off air. Of the ways that it may use, it takes the one that:
 1. switches the fewest ties to a new source;
 2. then has fewer ties;
 3. then switches the fewest that are in use;
@@ -104,8 +105,28 @@ A request may use a tie that carries its source, a free one, or one that its des
 
 So it also goes round when the direct ties are busy. A destination that already shows the source stays as it is, and no other route is moved to make room.
 
+## A bad cable
+`set_in_service(tie, false)` keeps requests off a tie until `set_in_service(tie, true)` puts it back. A new tie is in service, and repeating a mark changes nothing.
+
+Marking switches nothing. The tie's routes stay until they're released, replaced or lost, and a destination that asks again for the source that it shows stays as it is. Once the tie feeds nobody it's free, and still out of service.
+
+`route` and `seize` pass over the tie, and take the best of the other ways, or fail with `:no_free_tie`. They neither switch it nor share it with another destination.
+
+**While the tie still carries a source, a request for that source may be refused though other ties are free,** even with the override. A source never takes two ties between the same two frames, or a fresh tie once it has reached the destination's frame. So to move a source off a bad tie, release all of the tie's destinations, and then route them again:
+
+```stet
+pool.set_in_service(tie, false)
+if pool.source_on(tie) is some(source) {
+  moving = copy pool.destinations_fed_by(tie)
+  for destination in moving { pool.release(destination) }
+
+  // `request` is the function above. Without a spare way, it fails and leaves them dark.
+  for destination in moving { request(edit pool, source, destination) }
+}
+```
+
 ## After a restart
-The frames hold their crosspoints when your software restarts, but the pool stores nothing, so a new one takes every tie for free. Describe the plant, record each live route and mark, and only then take requests. One that comes sooner could switch a tie that feeds the air.
+The frames hold their crosspoints when your software restarts, but the pool stores nothing, so a new one takes every tie for free and in service. Describe the plant, record each live route, set the on-air and out-of-service marks again, and only then take requests. One that comes sooner could switch a tie that feeds the air, or hand out a bad one.
 
 ```stet
 import plant/tielines { Pool }
@@ -117,6 +138,7 @@ fn main() {
   control = pool.add_frame("Control")
   tie_1 = pool.add_tie("TIE 1", from: studio, to: control)
   tie_2 = pool.add_tie("TIE 2", from: studio, to: control)
+  tie_3 = pool.add_tie("TIE 3", from: studio, to: control)
   camera = pool.add_source("CAM 4", studio)
   news = pool.add_source("NEWS", studio)
   bars = pool.add_source("BARS", control)
@@ -129,6 +151,7 @@ fn main() {
   pool.record(camera, program, [tie_1])
   pool.record(bars, monitor_2, [])
   pool.set_on_air(program, true)
+  pool.set_in_service(tie_3, false)
 
   // Now take requests. This one shares TIE 2, and leaves PROGRAM's tie alone.
   if pool.route(news, monitor_2) is [:reused(tie)] {
@@ -137,7 +160,7 @@ fn main() {
 }
 ```
 
-`record` never chooses a tie, and isn't an override. A recorded route is then like any other, and recording it again changes nothing. Any other record is refused for the first of these that's true:
+`record` never chooses a tie, and isn't an override. It takes no notice of whether a tie is in service. A recorded route is then like any other, and recording it again changes nothing. Any other record is refused for the first of these that's true:
 
 | Refusal | When |
 |-|-|
@@ -145,14 +168,14 @@ fn main() {
 | `:unsuitable_tie` | The ties aren't a way from the source's frame to the destination's. Only a route within one frame has none. |
 | `:destination_has_another_route` | The destination already shows another source, or this one by another way. |
 | `:tie_has_another_source` | Either tie carries another source. |
-| `:source_has_another_tie` | Another tie already carries this source between the same two frames as either. `route` can then find the destination a way. |
+| `:source_has_another_tie` | Another tie already carries this source between the same two frames as either. `route` can then find the destination a way, unless a tie that was named, or one that carries the source, is out of service. |
 
 The pool doesn't know of a route that it refused, and may give that route's ties to another source. So deal with each refusal before you take other requests. If the frames may have one source on two ties, record the on-air routes first, so that it's an off-air destination that has to move where there's a choice.
 
 ## The override
-`seize` does what `route` would, but where that finds no free tie, it takes ties that are in use. Switching one blacks out all the other destinations that it feeds, near or far. It picks the way that blacks out the fewest on-air destinations, then the fewest in all, and then goes by a request's order. It returns the route, and the destinations that lost their picture. Any tie that then feeds nobody is free.
+`seize` does what `route` would, but where that finds no free tie, it takes ties that are in use. Switching one blacks out all the other destinations that it feeds, near or far. It picks the way that blacks out the fewest on-air destinations, then the fewest in all, and then goes by a request's order. It passes over a tie that's out of service, even if the ways that are left black out the air. It returns the route, and the destinations that lost their picture. Any tie that then feeds nobody is free.
 
-The engineer may name one or two ties to sacrifice, in either order. Each has to be on some way for the request, or the call fails with `:unsuitable_tie`. The override then chooses in the same manner, but only among those ties and what `route` may use, and fails with `:no_free_tie` if they aren't enough. So where both ties of a way are busy, name both, even if they feed the same destinations.
+The engineer may name one or two ties to sacrifice, in either order. Each has to be in service and on some way for the request, or the call fails with `:unsuitable_tie`. The override then chooses in the same manner, but only among those ties and what `route` may use, and fails with `:no_free_tie` if they aren't enough. So where both ties of a way are busy, name both, even if they feed the same destinations.
 
 ```stet
 seizure = pool.seize(news, monitor)
@@ -175,27 +198,30 @@ These hold for a plant of any size, and any order of calls.
 - A tie carries at most one source, and it's free exactly when it feeds no destination.
 - Every picture comes from the destination's own frame, or by an unbroken way of one or two ties from the source's frame, each of which carries that source.
 - No source takes two ties between the same two frames.
-- No request, with or without the override, gets a fresh tie while one already carries its source to the destination's frame, or between the same two frames as that tie. Nor does it switch a tie that's in use while one between the same two frames is free.
+- No request, with or without the override, gets a fresh tie while one already carries its source to the destination's frame, or between the same two frames as that tie. Nor does it switch a tie that's in use while one between the same two frames is free and in service.
+- No request, with or without the override, switches a tie that's out of service, or puts another destination on it.
+- `set_in_service` succeeds exactly when the tie is known. It sets that tie's mark and changes nothing else, so no picture and no route, and repeating it changes nothing at all. An unknown tie isn't in service.
 - A route lists the destination's ties in order. Each is reused exactly if it already carried the source, and a reused one never follows a fresh one.
-- No method but `seize` reassigns either tie that feeds an on-air destination, or changes the picture of any destination but the one that it names. Only `set_on_air` changes a mark.
-- `route` succeeds exactly when the source is local, or there's a way each of whose ties carries it, is free, or feeds only the off-air destination that's asking. That destination then shows the source. If it already did, it stays on its ties. Otherwise it takes such a way, and none is better by the first three steps of the order above.
-- `seize` succeeds exactly when the source is local or there's a way. If it names ties, it succeeds exactly when each is on a way, and some way needs only those and what `route` may use. The destination then shows the source.
+- No method but `seize` reassigns either tie that feeds an on-air destination, or changes the picture of any destination but the one that it names. Only `set_on_air` changes a destination's mark, and only `set_in_service` a tie's.
+- Below, a way is *left* if its ties are in service. While a tie that's out of service carries the source, the way also mustn't need a fresh tie beside one that carries it, or any fresh tie once it has reached the destination's frame. So with every tie in service, every way is left.
+- `route` succeeds exactly when the source is local, the destination already shows it, or there's a way that's left each of whose ties carries it, is free, or feeds only the off-air destination that's asking. That destination then shows the source. If it already did, it stays on its ties. Otherwise it takes such a way, and none is better by the first three steps of the order above.
+- `seize` succeeds exactly when the source is local, the destination already shows it, or a way is left. If it names ties, it succeeds exactly when each is in service and on a way, and `route` would succeed or some way that's left needs only those and what `route` may use. The destination then shows the source.
 - `seize` returns every destination that lost its picture, once, and no other, and leaves the rest alone. Each was on a tie that it switched. If `route` would have worked, it blacks nobody out, and chooses by the same three steps. Otherwise it takes a way that it may use, and no other would have blacked out fewer on-air destinations, or as few of those and fewer in all, or as few of both and been better by those steps.
 - `ties_for` lists exactly the ties that are on a way, each once.
 - `record` is refused exactly as the table above says, in that order. Otherwise the destination then shows the source by the ties that were named. It never changes a picture that the pool already has, or the source on a tie in use, and recording a route again changes nothing.
 - A pool with the same equipment and ids as another, and no route that the other lacks, accepts a record of any of the other's routes. So they can all be recorded, in any order.
-- Equipment is accepted exactly when its frames are known, and for a tie, different. It gets a new id and is recorded as it was described, and no later call removes, renames or moves it. A new tie is free, and a new destination is dark and off air.
+- Equipment is accepted exactly when its frames are known, and for a tie, different. It gets a new id and is recorded as it was described, and no later call removes, renames or moves it. A new tie is free and in service, and a new destination is dark and off air.
 - A refused call changes nothing, and the reason that it gives is true.
 - Every call into the package ends, and none panics.
 
 The proofs stop at the pool's own records. They don't show that your software switches what it's told to, that the marks match what's really on air, or that an id came from this pool. The rules about every call cover Pool's methods, including any that's added later. A plain function that calls the pool's own `connect` or `disconnect` doesn't compile, but that none edits a pool some other way is only tested. The proofs assume that memory doesn't run out, and that Stet's `idmap` keeps its own claims.
 
 ## What's only tested
-- That among equally good ways the one with the earliest added ties is taken, the order of `ties_for`, and which reason a call other than `record` gives when several are true. These are compared with a plain model, in a small plant, in random ones that grow while routes are live, and in random meshes of frames (tests/model.tests).
+- That among equally good ways the one with the earliest added ties is taken, the order of `ties_for`, and which reason a call other than `record` gives when several are true. These are compared with a plain model, in a small plant, in random ones that grow while routes are live, and in random meshes of frames, both with every tie in service and with ties going out and coming back (tests/model.tests).
 - That switching the frames as each answer says gives every destination the picture that the pool has for it (tests/model.tests).
 - That a restarted pool answers every later call as the old one would, apart from the order of a tie's destinations or the lost ones. Random plants are restarted as they run, with their routes and marks shuffled (tests/model.tests).
 - That no public function edits or returns a pool, except `Pool.new` and Pool's methods on `edit self` (test/only_methods.sh).
-- That an ordinary request averages under a millisecond in the plant of 16 frames, even when every tie is busy (test/speed.sh).
+- That an ordinary request averages under a millisecond in the plant of 16 frames, even when every tie is busy or out of service (test/speed.sh).
 - The words of each refusal (tielines.tests).
 - That a program which says `must not panic` and `must terminate` can call every function, and be released (test/no_panic.sh). Such a program should look equipment up by `get`, and not by `at` as the examples do.
 - That a program which bans the override, or keeps it to one module, can't call it elsewhere (test/ban.sh).
