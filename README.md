@@ -194,27 +194,45 @@ A ban doesn't stop a call that names the on-air destination itself. `release`, `
 `seize` is also a `restricted fn`. So a function that has a `uses` list has to name `Pool.seize` in it, and another package can only call it if you grant that package `may use tielines.Pool.seize`.
 
 ## What's proved
-These hold for a plant of any size, and any order of calls.
+These hold for a plant of any size, and any order of calls. A *request* is a call of `route` or `seize`.
+
+**Ties and pictures**
 - A tie carries at most one source, and it's free exactly when it feeds no destination.
 - Every picture comes from the destination's own frame, or by an unbroken way of one or two ties from the source's frame, each of which carries that source.
 - No source takes two ties between the same two frames.
-- No request, with or without the override, gets a fresh tie while one already carries its source to the destination's frame, or between the same two frames as that tie. Nor does it switch a tie that's in use while one between the same two frames is free and in service.
-- No request, with or without the override, switches a tie that's out of service, or puts another destination on it.
-- `set_in_service` succeeds exactly when the tie is known. It sets that tie's mark and changes nothing else, so no picture and no route, and repeating it changes nothing at all. An unknown tie isn't in service.
-- A route lists the destination's ties in order. Each is reused exactly if it already carried the source, and a reused one never follows a fresh one.
-- No method but `seize` reassigns either tie that feeds an on-air destination, or changes the picture of any destination but the one that it names. Only `set_on_air` changes a destination's mark, and only `set_in_service` a tie's.
-- Below, a way is *left* if its ties are in service. While a tie that's out of service carries the source, the way also mustn't need a fresh tie beside one that carries it, or any fresh tie once it has reached the destination's frame. So with every tie in service, every way is left.
-- `route` succeeds exactly when the source is local, the destination already shows it, or there's a way that's left each of whose ties carries it, is free, or feeds only the off-air destination that's asking. That destination then shows the source. If it already did, it stays on its ties. Otherwise it takes such a way, and none is better by the first three steps of the order above.
-- `seize` succeeds exactly when the source is local, the destination already shows it, or a way is left. If it names ties, it succeeds exactly when each is in service and on a way, and `route` would succeed or some way that's left needs only those and what `route` may use. The destination then shows the source.
-- `seize` returns every destination that lost its picture, once, and no other, and leaves the rest alone. Each was on a tie that it switched. If `route` would have worked, it blacks nobody out, and chooses by the same three steps. Otherwise it takes a way that it may use, and no other would have blacked out fewer on-air destinations, or as few of those and fewer in all, or as few of both and been better by those steps.
+- No method but `seize` reassigns a tie that feeds an on-air destination, or changes the picture of a destination that it doesn't name.
+- Only `set_on_air` changes a destination's mark, and only `set_in_service` a tie's.
+
+**Every request**
+- If it succeeds, the destination shows the source. The route lists the destination's ties in order. Each is reused exactly if it already carried the source, and a reused one never follows a fresh one.
+- It gets no fresh tie while one already carries its source to the destination's frame, or between the same two frames as that tie.
+- It doesn't switch a tie that's in use while one between the same two frames is free and in service.
+- It never switches a tie that's out of service, or puts another destination on it.
+
+**Which way a request takes**
+
+A request chooses only among *usable* ways. As a rule, those are the ways whose ties are all in service. But while its source is still on a tie that's out of service, a way isn't usable if it would put the source on two ties between the same two frames. If the source also reaches the destination's frame already, no way that needs a fresh tie is usable. **So a request for such a source may fail with `:no_free_tie`, or the override may black out the air, though a whole way is free and in service.**
+
+- `route` succeeds exactly when the source is in the destination's frame, the destination already shows it, or there's a usable way of ties that `route` may take. It may take a tie that carries the source, a free one, or one that feeds only this destination while it's off air.
+- A destination that already shows the source stays on its ties. Otherwise `route` takes the best of those ways, by steps 1 to 3 in "Through a hub".
+- With no tie named, `seize` succeeds exactly when `route` would, or there's any usable way. With ties named, each has to be in service and on a way, and only ways made of those ties and what `route` may take count.
+- If `route` would have worked, `seize` blacks nobody out, and chooses by the same three steps. Otherwise, of the usable ways that count, it takes the one that blacks out the fewest on-air destinations, then the fewest in all, and then goes by those steps.
+- `seize` returns every destination that lost its picture, once, and no other. Each was on a tie that it switched, and it leaves the rest alone.
+
+**The other calls**
+- `record` is refused exactly as the table in "After a restart" says, in that order. Otherwise the destination then shows the source by the ties that were named. It never changes a picture that the pool already has, or the source on a tie in use, and recording a route again changes nothing.
+- One pool's routes can all be recorded, in any order, in a new pool that has the same equipment and ids.
+- `set_in_service` succeeds exactly when the tie is known, and changes only that tie's mark. Repeating it changes nothing. An unknown tie isn't in service.
 - `ties_for` lists exactly the ties that are on a way, each once.
-- `record` is refused exactly as the table above says, in that order. Otherwise the destination then shows the source by the ties that were named. It never changes a picture that the pool already has, or the source on a tie in use, and recording a route again changes nothing.
-- A pool with the same equipment and ids as another, and no route that the other lacks, accepts a record of any of the other's routes. So they can all be recorded, in any order.
 - Equipment is accepted exactly when its frames are known, and for a tie, different. It gets a new id and is recorded as it was described, and no later call removes, renames or moves it. A new tie is free and in service, and a new destination is dark and off air.
 - A refused call changes nothing, and the reason that it gives is true.
 - Every call into the package ends, and none panics.
 
-The proofs stop at the pool's own records. They don't show that your software switches what it's told to, that the marks match what's really on air, or that an id came from this pool. The rules about every call cover Pool's methods, including any that's added later. A plain function that calls the pool's own `connect` or `disconnect` doesn't compile, but that none edits a pool some other way is only tested. The proofs assume that memory doesn't run out, and that Stet's `idmap` keeps its own claims.
+**Where the proofs stop**
+- They cover only the pool's own records. They don't show that your software switches what it's told to, that the marks match what's really on air, or that an id came from this pool. A live route that wasn't recorded, or whose record was refused, has no protection.
+- A method that's added to Pool later is held to the rules under "Ties and pictures". That its refusals are true, and change nothing, would need a proof of its own.
+- They cover Pool's methods, and not plain functions. One that calls the pool's own `connect` or `disconnect` doesn't compile, but that none edits a pool some other way is only tested.
+- They assume that memory doesn't run out, and that Stet's `idmap` keeps its own claims.
 
 ## What's only tested
 - That among equally good ways the one with the earliest added ties is taken, the order of `ties_for`, and which reason a call other than `record` gives when several are true. These are compared with a plain model, in a small plant, in random ones that grow while routes are live, and in random meshes of frames, both with every tie in service and with ties going out and coming back (tests/model.tests).
