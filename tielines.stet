@@ -417,6 +417,16 @@ pub fn Pool.record(edit self, source: SourceId, destination: DestinationId, thro
     }
   }
 
+  // So can any routes that the frames really hold, each on a way, however they were patched.
+  claim every patched: Map<TieId, Input> {
+    if (old self).agrees_with(patched)
+        and (old self).is_dark(destination)
+        and (old self).is_path(source, destination, through)
+        and delivers(patched, source, through) {
+      succeeds and @agrees_with(patched)
+    }
+  }
+
   (from, to) = @frames_of(source, destination)
   if not @leads(through, from, to) { fail :unsuitable_tie }
   if @source_at(destination) is some(shown) {
@@ -1067,6 +1077,25 @@ pub spec fn Pool.is_part_of(self, whole: Pool) -> Bool {
       @destinations.get(destination)?.frame == whole.destinations.get(destination)?.frame
         and (@is_dark(destination) or @is_undisturbed(destination, whole))
     }
+}
+
+// What a real frame has connected to a tie.
+pub spec type Input = source(SourceId) | tie(TieId)
+
+// True if the first tie is connected to the source, and any second one to the first.
+pub spec fn delivers(crosspoints: Map<TieId, Input>, source: SourceId, way: [TieId]) -> Bool {
+  every at in 0..way.size {
+    crosspoints.get(way[at]) == if at == 0 { Input.source(source) } else { Input.tie(way[at - 1]) }
+  }
+}
+
+// True if the frames deliver every picture by the very ties that the pool names for it.
+pub spec fn Pool.agrees_with(self, crosspoints: Map<TieId, Input>) -> Bool {
+  every destination: DestinationId {
+    if @source_at(destination) is some(source) {
+      delivers(crosspoints, source, @way_to(destination))
+    }
+  }
 }
 
 pub spec fn Pool.carries_another_source(self, tie: TieId, source: SourceId) -> Bool {

@@ -3,7 +3,8 @@
 // the pool's.
 import idmap { Id }
 import random
-import tielines { DestinationId, FrameId, Pool, Refusal, Route, SourceId, TieId }
+import tielines { DestinationId, FrameId, Leg, Pool, Refusal, Route, SourceId, TieId }
+import ./frames { Crosspoints }
 
 // Each kind of equipment is numbered as it's added. A number past the last is an unknown id.
 type Step =
@@ -460,47 +461,58 @@ test "the pool agrees with the model while ties go out of service and come back"
   expect_agreement(with_bad_cables(steps, seed))
 }
 
-// What a frame has connected to a tie or a destination.
-type Input = nothing | source(Int) | tie(Int)
-
-// Follows the crosspoints back to a source, by two ties at most.
-fn picture_from(input: Input, into_ties: Map<Int, Input>) -> Int? {
-  var at = input
-  for _ in 0..2 {
-    if at is :tie(n) { at = into_ties.get(n) else :nothing }
-  }
-
-  if at is :source(n) { n } else { none }
-}
-
-// This has no model of the pool, so it doesn't share a misreading of the rules with one.
+// This has no model of the pool, so it doesn't share a misreading of the rules with one. A record
+// stands for a route that's patched by hand.
 fn expect_right_pictures(steps: [Step]) {
-  var real = Real {}, into_ties = Map<Int, Input>(), into_destinations = Map<Int, Input>()
-  for step in steps.filter(step => step is not :record(_, _, _)) {
+  var real = Real {}, frames = Crosspoints {}
+  for step in steps {
+    air = real.destinations
+      .filter(each => real.pool.is_on_air(each))
+      .flat_map(each => real.pool.ties_feeding(each))
     answer = real.apply(step) catch refusal { Answer.refused(refusal) }
-    if step is :release(destination) { into_destinations[destination] = :nothing }
-    if step is :route(source, destination) | :seize(source, destination, _, _)
-        and answer is :routed(legs, lost) {
-      for dark in lost { into_destinations[dark] = :nothing }
 
-      var input = Input.source(source)
-      for leg in legs {
-        expect not leg.is_fresh or real.pool.is_in_service(real.ties[leg.tie])
-        if leg.is_fresh { into_ties[leg.tie] = input }
-        input = :tie(leg.tie)
+    match (step, answer) {
+      (:release(n), :done) => frames.switch_away(real.destinations[n])
+      (:route(source, n) | :seize(source, n, _, _), :routed(legs, lost)) => {
+        for dark in lost { frames.switch_away(real.destinations[dark]) }
+
+        route = legs.map(leg => {
+          tie = real.ties[leg.tie]
+          if leg.is_fresh { Leg.fresh(tie) } else { Leg.reused(tie) }
+        })
+
+        for leg in route {
+          if leg is :fresh(tie) {
+            expect real.pool.is_in_service(tie)
+            expect step is :seize(_, _, _, _) or not air.has(tie)
+          }
+        }
+
+        frames.switch(real.sources[source], real.destinations[n], route)
       }
-
-      into_destinations[destination] = input
+      (:record(source, n, named), :done) =>
+        frames.patch(real.sources[source], real.destinations[n], named.map(at => real.ties[at]))
+      (:record(source, n, named), :refused(:tie_has_another_source | :source_has_another_tie)) => {
+        // The frames really couldn't hold this route along with the others.
+        var tried = copy frames
+        tried.patch(real.sources[source], real.destinations[n], named.map(at => real.ties[at]))
+        others = real.destinations.filter(other => other != real.destinations[n])
+        expect others.any(other => tried.trace(other) != frames.trace(other))
+      }
+      else => {}
     }
 
-    for n, destination in real.destinations {
-      seen = picture_from(into_destinations.get(n) else :nothing, into_ties)
-      expect real.pool.source_at(destination) == seen.map(source => real.sources[source])
+    for destination in real.destinations {
+      named = real.pool.source_at(destination)
+        .map(source => (source, real.pool.ties_feeding(destination)))
+      expect frames.trace(destination) == named
     }
   }
 }
 
-test "switching what each answer says gives every destination its picture" (seed: u64) {
+test "switching what each answer says gives every destination its picture, by its ties" (
+  seed: u64,
+) {
   steps = meshed_plant(seed)
   expect_right_pictures(if each(false, true) { with_bad_cables(steps, seed) } else { steps })
 }
