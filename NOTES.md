@@ -7,7 +7,7 @@
 1. A tie carries at most one source, so every destination on it sees the picture that it asked for.
 2. A tie is free exactly when it feeds no destination. It feeds every destination whose route uses it, near or far.
 3. A request never gets a fresh tie while one that already carries its source reaches its frame.
-4. Without the override, neither tie that feeds an on-air destination is ever reassigned, and no call changes the picture of a destination that it doesn't name. That goes for every public function, including one that's added later.
+4. Without the override, neither tie that feeds an on-air destination is ever switched, to another source or another first tie, and no call changes the picture of a destination that it doesn't name. That goes for every public function, including one that's added later.
 5. With the override, every destination that lost its picture is returned to the caller, once, in whatever frame, and no other is.
 6. A request is refused only when there's no way that it may use, or it names an unknown id or an unsuitable tie. It gets its whole way, or changes nothing.
 7. Left to choose, the override blacks out as few on-air destinations as any way that it may use would, and then as few in all.
@@ -17,10 +17,12 @@
 11. Recording never changes a picture that the pool already has, the source on a tie in use, or a mark. A refused record changes nothing.
 12. If a pool's plant is described again, in the same order, its routes and marks may be recorded in any order. Every record is accepted, and the new pool answers every later call as the old one would, though it may list a tie's destinations, or the lost ones, in another order.
 13. Every picture from another frame has an unbroken way from its source, each of whose ties carries that source. A way is one tie, or two end to end through a third frame, and never three.
-14. No source takes two ties between the same two frames. It may enter one frame from two different frames.
+14. A route's second tie is fed by one first tie, and is shared only along with that one. On any other way it counts as carrying another source. A source may be on any number of ties between the same two frames.
 15. No request, with or without the override, switches a tie that's out of service, or puts another destination on it.
 16. Marking a tie in or out of service changes no picture and no route, and no other call changes that mark.
 17. While every tie is in service, the rules about service change no call's choice or refusal.
+18. Routes that the frames could really hold together, each on a way, are all accepted as records, in any order.
+19. Switching the frames as each answer says gives every destination its picture, by the very ties that the pool names for it.
 
 ## Other rules
 - An ordinary request may use a tie in service that carries its source, a free one, or one that its destination has to itself while off air. An on-air destination may not switch its own tie, and needs another or the override.
@@ -45,7 +47,7 @@
 - A record names a source, a destination and its ties in order from the source, or none if they're in one frame. It never chooses a tie, leaves nothing to switch, and isn't an override. The route is then like any other.
 - A record takes no notice of whether a tie is in service.
 - Recording the very route that a destination already has succeeds, and changes nothing.
-- Any other record is refused for the first of these that's true: the source is unknown, the destination is unknown, the ties are unsuitable, the destination has another route, either tie carries another source, or another tie carries this source between the same two frames as either. The last three each have their own words.
+- Any other record is refused for the first of these that's true: the source is unknown, the destination is unknown, the ties are unsuitable, the destination has another route, either tie carries another source, or another first tie feeds its second tie. The last three each have their own words.
 - A record's ties are unsuitable unless they form a way, or there are none and the route is within one frame. So an unknown tie is unsuitable, and so are three ties, or two that leave a frame and come back to it.
 - A refused record doesn't hold its ties back. They may go to another source, so the caller deals with the refusal before it takes requests.
 - Names are only labels, and may be empty or repeated. Equipment can't be removed.

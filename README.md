@@ -168,9 +168,9 @@ fn main() {
 | `:unsuitable_tie` | The ties aren't a way from the source's frame to the destination's. Only a route within one frame has none. |
 | `:destination_has_another_route` | The destination already shows another source, or this one by another way. |
 | `:tie_has_another_source` | Either tie carries another source. |
-| `:source_has_another_tie` | Another tie already carries this source between the same two frames as either. `route` can then find the destination a way, unless a tie that was named, or one that carries the source, is out of service. |
+| `:source_has_another_tie` | The second tie carries this source, but another first tie feeds it. |
 
-The pool doesn't know of a route that it refused, and may give that route's ties to another source. So deal with each refusal before you take other requests. If the frames may have one source on two ties, record the on-air routes first, so that it's an off-air destination that has to move where there's a choice.
+The pool doesn't know of a route that it refused, and may give that route's ties to another source. So deal with each refusal before you take other requests.
 
 ## The override
 `seize` does what `route` would, but where that finds no free tie, it takes ties that are in use. Switching one blacks out all the other destinations that it feeds, near or far. It picks the way that blacks out the fewest on-air destinations, then the fewest in all, and then goes by a request's order. It passes over a tie that's out of service, even if the ways that are left black out the air. It returns the route, and the destinations that lost their picture. Any tie that then feeds nobody is free.

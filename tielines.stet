@@ -33,7 +33,7 @@ pub type TieId = Id<Tie>
 pub type Route = List<Leg>
 
 pub type Leg =
-  | reused(TieId)  // The tie already carries the source.
+  | reused(TieId)  // The tie already carries the source, from the previous leg's tie if any.
   | fresh(TieId)   // Connect the tie to the source, or to the previous leg's tie.
 
 pub fn Leg.tie(self) -> TieId {
@@ -56,7 +56,7 @@ pub table Refusal               | message: Str {
   unknown_destination           | "the pool has no such destination"
   destination_has_another_route | "the destination already has another route"
   tie_has_another_source        | "a tie that was named carries another source"
-  source_has_another_tie        | "another tie already carries the source between the same two frames"
+  source_has_another_tie        | "another first tie already brings the source to the second tie that was named"
   unknown_tie                   | "the pool has no such tie"
 }
 
@@ -116,24 +116,27 @@ pub type Pool {
     }
   }
 
-  // No source takes two ties between the same two frames. A first tie leaves the source's frame and
-  // a second doesn't, so those can't be parallel.
+  // A second tie is fed by one first tie.
   claim every a: DestinationId {
     every b: DestinationId {
-      if @pictures.owner_of(a) == @pictures.owner_of(b) {
-        not @are_parallel(@first_ties.owner_of(a), @first_ties.owner_of(b))
-          and not @are_parallel(@second_ties.owner_of(a), @second_ties.owner_of(b))
+      if @second_ties.owner_of(a) is some(tie) and @second_ties.owner_of(b) == tie {
+        @first_ties.owner_of(a) == @first_ties.owner_of(b)
       }
     }
   }
 
-  // Only the override reassigns a tie that feeds the air. Any other call leaves its source on it,
-  // or frees it because the destination itself has let go.
+  // Only the override switches a tie that feeds the air. Any other call leaves its source on it, by
+  // the same first tie, or frees it because the destination itself has let go.
   claim every pub method except [seize] {
     every destination: DestinationId {
       every tie: TieId {
         if (old self).is_on_air(destination) and (old self).feeds(tie, destination) {
-          @feeds_nothing(tie) or @source_on(tie) == (old self).source_on(tie)
+          every fed: DestinationId {
+            if @feeds(tie, fed) {
+              @source_at(fed) == (old self).source_at(destination)
+                and @first_ties.owner_of(fed) == (old @first_ties).owner_of(destination)
+            }
+          }
         }
       }
     }
@@ -366,7 +369,6 @@ pub fn Pool.route(edit self, source: SourceId, destination: DestinationId) -> Ro
   way = @best_way(source, destination, :ordinary) else fail @shortage(source, destination)
   proof @is_harmless(source, destination, way)
   proof @reuses_what_is_there(source, destination, way)
-  proof @reuse_starts_at_source(source, destination, way)
   route = @route_by(way, source)
   @connect(source, destination, way)
   route
@@ -388,11 +390,8 @@ pub fn Pool.record(edit self, source: SourceId, destination: DestinationId, thro
     fails :destination_has_another_route
   } else if any tie in through { (old self).carries_another_source(tie, source) } {
     fails :tie_has_another_source
-  } else if any tie in through { (old self).goes_by_another_tie(source, tie) } {
+  } else if through is [first, second] and (old self).has_another_feeder(second, first) {
     fails :source_has_another_tie
-      and (@can_route(source, destination)
-        or @is_stranded(source)
-        or any tie in through { not @is_in_service(tie) })
   } else {
     succeeds
   }
@@ -438,12 +437,9 @@ pub fn Pool.record(edit self, source: SourceId, destination: DestinationId, thro
     fail :tie_has_another_source
   }
 
-  prove if not @is_stranded(source) and every tie in through { @is_in_service(tie) } {
-    @is_open(source, destination, through, :ordinary)
+  if through.any(tie => @needs_switching(tie, through, source) and not @is_free(tie)) {
+    fail :source_has_another_tie
   }
-
-  proof @parts_agree(source, destination, through)
-  if through.any(tie => @is_carried_beside(source, tie)) { fail :source_has_another_tie }
 
   spec before = self
   @connect(source, destination, through)
@@ -533,14 +529,11 @@ pub restricted fn Pool.seize(
   }
 
   way = @way_to_seize(source, destination, sacrifice, second_sacrifice)
-  proof @reuse_starts_at_source(source, destination, way)
   route = @route_by(way, source)
   lost = @blacked_out_by(way, source, destination)
   proof @counts_toll(lost, way, source, destination)
   proof @least_toll_spares_air(source, destination, way, allowed)
-  spec before = self
   @disconnect(lost)
-  proof @only_loses_sources(before)
   @connect(source, destination, way)
   Seizure { route, lost }
 }
@@ -607,12 +600,22 @@ fn Pool.leads(self, ties: [TieId], from: FrameId, to: FrameId) -> Bool {
   }
 }
 
-// True if another tie between the same two frames carries the source.
-fn Pool.is_carried_beside(self, source: SourceId, tie: TieId) -> Bool {
-  claim result == @goes_by_another_tie(source, tie)
+// Returns the first tie of the routes that use this one, which may be itself, or none if it's free.
+fn Pool.first_tie_of(self, tie: TieId) -> TieId? {
+  claim every fed: DestinationId {
+    if @feeds(tie, fed) { result is not none and result == @first_ties.owner_of(fed) }
+  }
 
-  ends = @ties.get(tie) else return false
-  @ties_between(ends.from, ends.to).any(other => other != tie and @source_on(other) == source)
+  claim (result is none) == @feeds_nothing(tie)
+
+  @first_ties.owner_of(try @destinations_fed_by(tie).first())
+}
+
+// True unless the tie already carries the source by this way's first tie.
+fn Pool.needs_switching(self, tie: TieId, way: [TieId], source: SourceId) -> Bool {
+  claim result == not @is_set_for(tie, source, way.first())
+
+  @source_on(tie) != source or @first_tie_of(tie) != way.first()
 }
 
 // Returns why a request has no way that it may use.
@@ -657,10 +660,8 @@ fn Pool.way_to_seize(
   }
 
   claim if succeeds {
-    every tie in result {
-      @is_thrifty(tie, source)
-        and (@source_on(tie) == source or not @has_arrived(source, destination))
-    }
+    @is_thrifty(result, source)
+      and (@switches_nothing(result, source) or not @could_share_a_way(source, destination))
   }
 
   harmless = @best_way(source, destination, :ordinary)
@@ -676,7 +677,6 @@ fn Pool.way_to_seize(
     return way
   }
 
-  proof @arrived_is_open(source, destination)
   @best_way(source, destination, :override(sacrifice, second_sacrifice))
     else fail @shortage(source, destination)
 }
@@ -697,7 +697,7 @@ fn Pool.best_way(self, source: SourceId, destination: DestinationId, reach: Reac
   }
 
   claim if succeeds and result is some(way) {
-    @is_best(source, destination, way, reach) and every tie in way { @is_thrifty(tie, source) }
+    @is_best(source, destination, way, reach) and @is_thrifty(way, source)
   }
 
   (from, to) = @frames_of(source, destination)
@@ -738,7 +738,7 @@ fn Pool.contending_ways(
   // If it came by ties in service, sharing those is the best way anyhow.
   must_reuse = @is_on_tie_out_of_service(source) and @has_reached(source, to)
 
-  direct = @contenders(from, to, source, destination, reach, must_reuse)
+  direct = @first_contenders(from, to, source, destination, reach, must_reuse)
   var ways = direct.map(tie => List.filled(1, tie))
   thirds = @frames.ids()
   for at, third in thirds {
@@ -750,17 +750,15 @@ fn Pool.contending_ways(
       }
     }
 
-    firsts = @contenders(from, third, source, destination, reach, must_reuse)
-    seconds = @contenders(third, to, source, destination, reach, must_reuse)
-    through = pairs(firsts, seconds)
+    firsts = @first_contenders(from, third, source, destination, reach, must_reuse)
+    seconds = @contenders_to_switch(third, to, destination, reach, must_reuse)
+    through = pairs(firsts, seconds) + @ways_to_share(third, to, source)
     prove every way: List<TieId> {
       if @is_open(source, destination, way, reach)
           and way.size == 2
           and @runs(way[0], from, third) {
         @has_match(through, way, source)
       }
-    } by {
-      @pair_matches(through, firsts, seconds, way, source)
     }
 
     proof @matches_stay(ways, through, source)
@@ -793,10 +791,18 @@ fn pairs(firsts: [TieId], seconds: [TieId]) -> List<List<TieId>> {
   firsts.flat_map(first => seconds.map(second => copy [first, second][..]))
 }
 
-// Returns the ties between two frames that the best way might use. One that carries the source
-// beats all the rest, and so does the first free one in service otherwise, which keeps the ways to
-// compare few.
-fn Pool.contenders(
+// Returns the ways in service that already carry the source through a third frame to another.
+fn Pool.ways_to_share(self, third: FrameId, to: FrameId, source: SourceId) -> List<List<TieId>> {
+  @ties_between(third, to).filter_map(second => {
+    if @source_on(second) != source or not @is_in_service(second) { return none }
+    first = try @first_tie_of(second)
+    if first != second and @is_in_service(first) { copy [first, second][..] } else { none }
+  })
+}
+
+// Returns the ties out of the source's frame that the best way might begin with, unless it shares
+// two. The earliest in service that carries the source beats all the rest.
+fn Pool.first_contenders(
   self,
   from: FrameId,
   to: FrameId,
@@ -805,26 +811,27 @@ fn Pool.contenders(
   reach: Reach,
   must_reuse: Bool,
 ) -> List<TieId> {
-  proved require @source_at(destination) != source
-  proved require must_reuse == (@is_stranded(source) and @has_arrived(source, destination))
-  claim every tie in result {
-    @runs(tie, from, to) and @may_use(tie, source, destination, reach) and @is_thrifty(tie, source)
-  }
-
-  claim every tie: TieId {
-    if @runs(tie, from, to) and @may_use(tie, source, destination, reach) {
-      any contender in result { @is_no_worse(contender, tie, source) }
-    }
-  }
-
-  proof @carriers_are_alone(source)
   ties = @ties_between(from, to)
-  if ties.first_where(tie => @source_on(tie) == source) is some(tie) {
-    // No source takes two ties between the same frames, so no other can stand in for this one.
-    return if @is_in_service(tie) { [tie] } else { [] }
+  if ties.first_where(tie => @source_on(tie) == source and @is_in_service(tie)) is some(tie) {
+    return [tie]
   }
 
+  if ties.any(tie => @source_on(tie) == source) { return [] }
+  @contenders_to_switch(from, to, destination, reach, must_reuse)
+}
+
+// Returns the ties between two frames that the best way might switch. The first free one in service
+// beats all the rest, which keeps the ways to compare few.
+fn Pool.contenders_to_switch(
+  self,
+  from: FrameId,
+  to: FrameId,
+  destination: DestinationId,
+  reach: Reach,
+  must_reuse: Bool,
+) -> List<TieId> {
   if must_reuse { return [] }
+  ties = @ties_between(from, to)
   if ties.first_where(tie => @is_free(tie) and @is_in_service(tie)) is some(tie) { return [tie] }
   ties.filter(tie => @may_switch(tie, destination, reach) and @is_in_service(tie))
 }
@@ -869,28 +876,28 @@ fn Pool.blacked_out_by(
   }
 
   first = way.get(0) else return []
-  lost = @displaced_from(first, source, destination)
+  lost: List<DestinationId> = if @source_on(first) == source {
+    []
+  } else {
+    @others_fed_by(first, destination)
+  }
+
   second = way.get(1) else return lost
-  lost + @displaced_from(second, source, destination).filter(fed => not @is_fed_by(first, fed))
+
+  // Those that the first tie feeds too are either lost already, or share the whole way.
+  lost + @others_fed_by(second, destination).filter(fed => not @is_fed_by(first, fed))
 }
 
 fn Pool.is_fed_by(self, tie: TieId, destination: DestinationId) -> Bool {
   @first_ties.owner_of(destination) == tie or @second_ties.owner_of(destination) == tie
 }
 
-fn Pool.displaced_from(
-  self,
-  tie: TieId,
-  source: SourceId,
-  destination: DestinationId,
-) -> List<DestinationId> {
-  claim result.all_distinct(lost => lost)
+fn Pool.others_fed_by(self, tie: TieId, destination: DestinationId) -> List<DestinationId> {
+  claim result.all_distinct(other => other)
   claim every other: DestinationId {
-    result.has(other)
-      == (other != destination and @source_at(other) != source and @feeds(tie, other))
+    result.has(other) == (other != destination and @feeds(tie, other))
   }
 
-  if @source_on(tie) == source { return [] }
   @destinations_fed_by(tie).filter(fed => fed != destination)
 }
 
@@ -898,7 +905,7 @@ fn Pool.displaced_from(
 fn Pool.work(self, way: [TieId], source: SourceId) -> (Int, Int, Int) {
   claim result == @effort(way, source)
 
-  switched = way.filter(tie => @source_on(tie) != source)
+  switched = way.filter(tie => @needs_switching(tie, way, source))
   (switched.size, way.size, switched.count(tie => @source_on(tie) is not none))
 }
 
@@ -909,15 +916,11 @@ fn Pool.place_of(self, tie: TieId?) -> Int {
 
 fn Pool.route_by(self, way: [TieId], source: SourceId) -> Route {
   claim result.map(leg => leg.tie()) == way
-  claim if result is [:fresh(_), :reused(_)] {
-    way.size == 2 and @source_on(way[0]) != source and @source_on(way[1]) == source
-  }
-
   claim every leg in result {
-    way.has(leg.tie()) and (leg is :reused(_)) == (@source_on(leg.tie()) == source)
+    way.has(leg.tie()) and (leg is :reused(_)) == @is_set_for(leg.tie(), source, way.first())
   }
 
-  way.map(tie => if @source_on(tie) == source { Leg.reused(tie) } else { Leg.fresh(tie) })
+  way.map(tie => if @needs_switching(tie, way, source) { Leg.fresh(tie) } else { Leg.reused(tie) })
 }
 
 // Keeping the links
@@ -925,14 +928,14 @@ fn Pool.route_by(self, way: [TieId], source: SourceId) -> Route {
 fn Pool.connect(edit self, source: SourceId, destination: DestinationId, way: [TieId]) {
   proved require @is_path(source, destination, way)
 
-  // Whoever else is on these ties shows this source, and no tie beside them carries it.
+  // Whoever else is on these ties shows this source, by the same first tie.
   proved require every tie in way {
     every other: DestinationId {
-      if other != destination and @feeds(tie, other) { @source_at(other) == source }
+      if other != destination and @feeds(tie, other) {
+        @source_at(other) == source and @first_ties.owner_of(other) == way.first()
+      }
     }
   }
-
-  proved require every tie in way { not @goes_by_another_tie(source, tie) }
 
   claim @has_plant_of(old self) and @has_route(source, destination, way)
   claim every other: DestinationId { other == destination or @is_undisturbed(other, old self) }
@@ -1102,6 +1105,31 @@ pub spec fn Pool.carries_another_source(self, tie: TieId, source: SourceId) -> B
   any fed: DestinationId { @feeds(tie, fed) and @source_at(fed) != source }
 }
 
+pub spec fn Pool.has_another_feeder(self, second: TieId, first: TieId) -> Bool {
+  any fed: DestinationId { @feeds(second, fed) and @first_ties.owner_of(fed) != first }
+}
+
+// True if a way that begins with `first` wouldn't have to switch the tie, since it's on a route of
+// the source that begins the same.
+pub spec fn Pool.is_set_for(self, tie: TieId, source: SourceId, first: TieId?) -> Bool {
+  any fed: DestinationId {
+    @feeds(tie, fed) and @source_at(fed) == source and @first_ties.owner_of(fed) == first
+  }
+}
+
+pub spec fn Pool.switches_nothing(self, way: [TieId], source: SourceId) -> Bool {
+  every tie in way { @is_set_for(tie, source, way.first()) }
+}
+
+// True if a way that's all in service already carries the source to the destination's frame.
+pub spec fn Pool.could_share_a_way(self, source: SourceId, destination: DestinationId) -> Bool {
+  any way: List<TieId> {
+    @is_path(source, destination, way)
+      and @switches_nothing(way, source)
+      and every tie in way { @is_in_service(tie) }
+  }
+}
+
 // True if another tie between the same two frames carries the source.
 pub spec fn Pool.goes_by_another_tie(self, source: SourceId, tie: TieId) -> Bool {
   any other: TieId { @are_parallel(tie, other) and @source_on(other) == source }
@@ -1134,18 +1162,20 @@ pub spec fn Pool.is_open(
   reach: Reach,
 ) -> Bool {
   @is_path(source, destination, way)
-    and every tie in way { @may_use(tie, source, destination, reach) }
+    and every tie in way { @may_use(tie, way.first(), source, destination, reach) }
 }
 
-// A tie that's out of service is only for those who already have the source by it.
+// True if a request may use the tie on a way that begins with `first`. A tie that's out of service
+// is only for those who already have the source by it.
 pub spec fn Pool.may_use(
   self,
   tie: TieId,
+  first: TieId?,
   source: SourceId,
   destination: DestinationId,
   reach: Reach,
 ) -> Bool {
-  if @source_on(tie) == source { return @is_in_service(tie) or @feeds(tie, destination) }
+  if @is_set_for(tie, source, first) { return @is_in_service(tie) or @feeds(tie, destination) }
   if not @is_in_service(tie) or @would_double_up(tie, source, destination) { return false }
 
   @feeds_nothing(tie)
@@ -1218,18 +1248,19 @@ pub spec fn Pool.is_suitable(
   }
 }
 
-// How many of the way's ties don't carry the source, how many it has, and how many carry another.
+// How many ties the way would switch, how many it has, and how many of those switched are in use.
 pub spec fn Pool.effort(self, way: [TieId], source: SourceId) -> (Int, Int, Int) {
   opaque
-  switched = way.count(tie => @source_on(tie) != source)
-  (switched, way.size, way.count(tie => @carries_another_source(tie, source)))
+  switched = way.count(tie => not @is_set_for(tie, source, way.first()))
+  in_use = way.count(tie => not @is_set_for(tie, source, way.first()) and not @feeds_nothing(tie))
+  (switched, way.size, in_use)
 }
 
 pub spec fn Pool.feeds_only(self, tie: TieId, destination: DestinationId) -> Bool {
   every fed: DestinationId { @feeds(tie, fed) == (fed == destination) }
 }
 
-// True if `other` would lose its picture, since a tie of the way feeds it another source.
+// True if `other` would lose its picture, since the way would switch a tie that feeds it.
 pub spec fn Pool.blacks_out(
   self,
   way: [TieId],
@@ -1237,7 +1268,9 @@ pub spec fn Pool.blacks_out(
   asking: DestinationId,
   other: DestinationId,
 ) -> Bool {
-  other != asking and @source_at(other) != source and any tie in way { @feeds(tie, other) }
+  other != asking and any tie in way {
+    @feeds(tie, other) and not @is_set_for(tie, source, way.first())
+  }
 }
 
 pub spec fn Pool.spares_air(self, way: [TieId], source: SourceId, asking: DestinationId) -> Bool {
@@ -1282,8 +1315,8 @@ pub spec fn Pool.is_true_reason(
 }
 
 // True if the destination now shows the source by this route, and the route is what it says it is.
-// A fresh tie is only taken if none carried the source to the destination's frame, or between the
-// same two frames. It's in service, and is only one in use if no such tie between those was free.
+// A fresh tie is only taken if no whole way could be shared, and no tie beside it. It's in service,
+// and is only one in use if no such tie beside it was free.
 pub spec fn Pool.has_routed(
   self,
   source: SourceId,
@@ -1296,13 +1329,13 @@ pub spec fn Pool.has_routed(
     and route is not [:fresh(_), :reused(_)]
     and every leg in route {
       match leg {
-        :reused(tie) => before.source_on(tie) == source
-        :fresh(tie) => before.source_on(tie) != source
+        :reused(tie) => before.is_set_for(tie, source, @way_to(destination).first())
+        :fresh(tie) => not before.is_set_for(tie, source, @way_to(destination).first())
           and before.is_in_service(tie)
-          and not before.has_arrived(source, destination)
+          and not before.could_share_a_way(source, destination)
           and every other: TieId {
             if before.are_parallel(tie, other) {
-              before.source_on(other) != source
+              not (before.is_in_service(other) and before.is_set_for(other, source, other))
                 and (before.feeds_nothing(tie) or not before.is_spare(other))
             }
           }

@@ -254,7 +254,7 @@ test "each refusal is put in its own words" {
     "unknown_destination: the pool has no such destination",
     "destination_has_another_route: the destination already has another route",
     "tie_has_another_source: a tie that was named carries another source",
-    "source_has_another_tie: another tie already carries the source between the same two frames",
+    "source_has_another_tie: another first tie already brings the source to the second tie that was named",
     "unknown_tie: the pool has no such tie",
   ]
 }

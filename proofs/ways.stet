@@ -1,13 +1,19 @@
 // Why comparing just the contenders finds the best way.
 part of tielines
 
-// True if no tie beside this one carries the source, and it's only switched in use if none is
-// spare.
-spec fn Pool.is_thrifty(self, tie: TieId, source: SourceId) -> Bool {
+// True if the way switches no tie beside a first tie that it could share, and none that's in use
+// beside one that's spare.
+spec fn Pool.is_thrifty(self, way: [TieId], source: SourceId) -> Bool {
+  every tie in way {
+    @is_set_for(tie, source, way.first()) or @is_worth_switching(tie, source)
+  }
+}
+
+spec fn Pool.is_worth_switching(self, tie: TieId, source: SourceId) -> Bool {
   every other: TieId {
     if @are_parallel(tie, other) {
-      @source_on(other) != source
-        and (@source_on(tie) == source or @feeds_nothing(tie) or not @is_spare(other))
+      not (@is_in_service(other) and @is_set_for(other, source, other))
+        and (@feeds_nothing(tie) or not @is_spare(other))
     }
   }
 }
@@ -19,16 +25,16 @@ spec fn Pool.is_contending(
   way: [TieId],
   reach: Reach,
 ) -> Bool {
-  @is_open(source, destination, way, reach) and every tie in way { @is_thrifty(tie, source) }
+  @is_open(source, destination, way, reach) and @is_thrifty(way, source)
 }
 
-// True if a way costs no more with this tie in place of the other.
-spec fn Pool.is_no_worse(self, tie: TieId, other: TieId, source: SourceId) -> Bool {
-  tie == other or @source_on(tie) == source or (@feeds_nothing(tie) and @source_on(other) != source)
-}
-
+// True if each tie of the way costs no more than the one in its place on the other.
 spec fn Pool.matches(self, way: [TieId], other: [TieId], source: SourceId) -> Bool {
-  way.size == other.size and every at in 0..way.size { @is_no_worse(way[at], other[at], source) }
+  way.size == other.size and every at in 0..way.size {
+    @is_set_for(way[at], source, way.first())
+      or (not @is_set_for(other[at], source, other.first())
+        and (way[at] == other[at] or @feeds_nothing(way[at])))
+  }
 }
 
 spec fn Pool.has_match(self, ways: [List<TieId>], other: [TieId], source: SourceId) -> Bool {
@@ -80,24 +86,6 @@ proof fn Pool.least_is_best(
   }
 }
 
-proof fn Pool.pair_matches(
-  self,
-  ways: [List<TieId>],
-  firsts: [TieId],
-  seconds: [TieId],
-  other: [TieId],
-  source: SourceId,
-) {
-  require other.size == 2
-  require any first in firsts { @is_no_worse(first, other[0], source) }
-  require any second in seconds { @is_no_worse(second, other[1], source) }
-  require every first in firsts {
-    every second in seconds { ways.has([first, second]) }
-  }
-
-  claim @has_match(ways, other, source)
-}
-
 proof fn Pool.matches_stay(self, ways: [List<TieId>], more: [List<TieId>], source: SourceId) {
   claim every way: List<TieId> {
     if @has_match(ways, way, source) or @has_match(more, way, source) {
@@ -106,22 +94,9 @@ proof fn Pool.matches_stay(self, ways: [List<TieId>], more: [List<TieId>], sourc
   }
 }
 
-// The pool's rule against two ties between the same frames, said of the ties and not their routes.
-proof fn Pool.carriers_are_alone(self, source: SourceId) {
-  claim every tie: TieId {
-    if @source_on(tie) == source { @is_thrifty(tie, source) }
-  }
-
-  prove every tie: TieId {
-    every other: TieId {
-      if @source_on(tie) == source and @source_on(other) == source { not @are_parallel(tie, other) }
-    }
-  }
-}
-
 proof fn Pool.stays_open(self, source: SourceId, destination: DestinationId, reach: Reach) {
   require @source_at(destination) == source
-  claim every tie in @way_to(destination) { @source_on(tie) == source and @is_thrifty(tie, source) }
+  claim @switches_nothing(@way_to(destination), source)
   claim @is_open(source, destination, @way_to(destination), reach)
 }
 
@@ -159,45 +134,6 @@ proof fn Pool.is_harmless(self, source: SourceId, destination: DestinationId, wa
   claim every reach: Reach { @is_open(source, destination, way, reach) }
 }
 
-// A tie that brings the source to the destination's frame ends a way that needs no switching. It's
-// open unless the source is stranded, and then no fresh tie is.
-proof fn Pool.arrived_way(self, source: SourceId, destination: DestinationId, tie: TieId) {
-  require @source_on(tie) == source and @ties.get(tie)?.to == @destinations.get(destination)?.frame
-  require @sources.get(source)?.frame != @destinations.get(destination)?.frame
-  require not @is_stranded(source)
-  claim any way: List<TieId> {
-    @is_open(source, destination, way, :ordinary) and @effort(way, source).0 == 0
-  }
-
-  fed = @destinations_fed_by(tie).first() else return
-  @stays_open(source, fed, :ordinary)
-  if @first_ties.owner_of(fed) == tie {
-    prove @is_open(source, destination, [tie], :ordinary) and @effort([tie], source).0 == 0
-  } else {
-    first = @first_ties.owner_of(fed) else return
-    prove @is_open(source, destination, [first, tie], :ordinary)
-      and @effort([first, tie], source).0 == 0
-  }
-}
-
-proof fn Pool.arrived_is_open(self, source: SourceId, destination: DestinationId) {
-  claim if @has_arrived(source, destination)
-      and not @is_stranded(source)
-      and @sources.get(source)?.frame != @destinations.get(destination)?.frame {
-    any way: List<TieId> {
-      @is_open(source, destination, way, :ordinary) and @effort(way, source).0 == 0
-    }
-  }
-
-  if @is_stranded(source) { return }
-  if @sources.get(source)?.frame == @destinations.get(destination)?.frame { return }
-  tie = @ties.ids().first_where(tie => {
-    @source_on(tie) == source and @ties.get(tie)?.to == @destinations.get(destination)?.frame
-  }) else return
-
-  @arrived_way(source, destination, tie)
-}
-
 proof fn Pool.reuses_what_is_there(
   self,
   source: SourceId,
@@ -205,16 +141,9 @@ proof fn Pool.reuses_what_is_there(
   way: [TieId],
 ) {
   require @is_best(source, destination, way, :ordinary)
-  claim if @has_arrived(source, destination) {
-    every tie in way { @source_on(tie) == source }
-  }
+  claim if @could_share_a_way(source, destination) { @switches_nothing(way, source) }
 
-  if not @has_arrived(source, destination) or way.is_empty() or @source_at(destination) == source {
-    return
-  }
-
-  if @is_stranded(source) { return }
-  @arrived_is_open(source, destination)
+  if @source_at(destination) == source { return }
   @is_harmless(source, destination, way)
   prove every other: List<TieId> {
     if @is_open(source, destination, other, :ordinary) {
@@ -223,8 +152,6 @@ proof fn Pool.reuses_what_is_there(
   } by {
     @is_harmless(source, destination, other)
   }
-
-  prove @effort(way, source).0 <= 0
 }
 
 proof fn Pool.ties_on_ways(
@@ -320,45 +247,9 @@ proof fn Pool.least_toll_spares_air(
   }
 }
 
-// Blacking destinations out puts no new source on a tie.
-proof fn Pool.only_loses_sources(self, before: Pool) {
-  require every each: DestinationId { @is_dark(each) or @is_undisturbed(each, before) }
-  claim every tie: TieId {
-    @source_on(tie) is none or @source_on(tie) == before.source_on(tie)
-  }
-}
-
 proof fn Pool.keeps_sources(self, before: Pool) {
   require every each: DestinationId { before.is_dark(each) or @is_undisturbed(each, before) }
   claim every tie: TieId {
     before.feeds_nothing(tie) or @source_on(tie) == before.source_on(tie)
   }
-}
-
-// Part of a pool has no tie that conflicts with one of the whole's routes.
-proof fn Pool.parts_agree(self, source: SourceId, destination: DestinationId, way: [TieId]) {
-  claim every live: Pool {
-    if @is_part_of(live) and live.has_route(source, destination, way) {
-      every tie in way { not @goes_by_another_tie(source, tie) }
-    }
-  } by {
-    @only_loses_sources(live)
-    live.stays_open(source, destination, :ordinary)
-  }
-}
-
-// A second tie that carries the source gets it from the one first tie that does.
-proof fn Pool.reuse_starts_at_source(
-  self,
-  source: SourceId,
-  destination: DestinationId,
-  way: [TieId],
-) {
-  require @is_path(source, destination, way) and every tie in way { @is_thrifty(tie, source) }
-  claim if way.size == 2 and @source_on(way[1]) == source { @source_on(way[0]) == source }
-
-  if way.size != 2 or @source_on(way[1]) != source { return }
-  fed = @destinations_fed_by(way[1]).first() else return
-  first = @first_ties.owner_of(fed) else return
-  prove @source_on(first) == source and (first == way[0] or @are_parallel(way[0], first))
 }

@@ -60,13 +60,20 @@ test "a record's ties have to form a way, and agree with what the ties carry" {
   expect pool.record(news, mon_1, [up_1]) fails :unsuitable_tie
   expect pool.record(news, mon_1, [up_1, down_1]) fails :tie_has_another_source
   expect pool.record(news, mon_1, [up_2, down_2]) fails :tie_has_another_source
-  expect pool.record(cam_4, mon_1, [up_1, down_2]) fails :source_has_another_tie
-  expect pool.record(cam_4, mon_1, [up_2, down_2]) fails :source_has_another_tie
+  expect pool.record(cam_4, mon_1, [up_1, down_1]) fails :source_has_another_tie
   expect pool.is_free(up_1) and pool.is_free(down_2) and pool.source_at(mon_1) is none
 
   expect pool.record(cam_4, program, [up_2, down_1]) succeeds
   expect pool.record(cam_4, program, [up_2, down_2]) fails :destination_has_another_route
   expect pool.route(cam_4, rec) == [:reused(up_2)]
+  expect pool.record(cam_4, mon_1, [each(up_1, up_2), down_2]) succeeds
+}
+
+test "a first tie's other source is reported before a second tie's other feeder" {
+  var Plant { pool, up_1, up_2, down_1, cam_4, news, rec, program, mon_1, .. } = Plant.new()
+  pool.record(cam_4, program, [up_1, down_1])
+  pool.record(news, rec, [up_2])
+  expect pool.record(cam_4, mon_1, [up_2, down_1]) fails :tie_has_another_source
 }
 
 test "a record can't name three ties, an unknown one, or two that come back to its frame" {
@@ -80,7 +87,7 @@ test "a record can't name three ties, an unknown one, or two that come back to i
   expect pool.record(cam_4, mon_1, [up_1, unknown]) fails :unsuitable_tie
 }
 
-test "a second tie's other source is reported before a tie beside the first" {
+test "a second tie's other source is reported, whichever first tie is named" {
   var Plant { pool, up_1, up_2, down_1, cam_4, bars, rec, program, mon_1, .. } = Plant.new()
   pool.record(cam_4, rec, [up_1])
   pool.record(bars, program, [down_1])

@@ -24,7 +24,14 @@ type Answer = done | routed(List<ModelLeg>, List<Int>) | refused(Refusal)
 
 data ModelLeg { tie: Int, is_fresh: Bool }
 
-data ModelTie { from: Int, to: Int, source: Int? = none, fed: List<Int> = [], is_out: Bool = false }
+data ModelTie {
+  from: Int,
+  to: Int,
+  source: Int? = none,
+  feeder: Int? = none,  // The first tie that feeds it, while it's a second one.
+  fed: List<Int> = [],
+  is_out: Bool = false,
+}
 
 data Model {
   frame_count: Int = 0,
@@ -103,11 +110,8 @@ fn Model.record(edit self, source: Int, destination: Int, named: List<Int>) -> A
     }
   }
 
-  for n in named {
-    for other, tie in @ties {
-      is_parallel = other != n and tie.from == @ties[n].from and tie.to == @ties[n].to
-      if is_parallel and tie.source == source { return :refused(:source_has_another_tie) }
-    }
+  if named is [first, second] and @ties[second].feeder is some(feeder) and feeder != first {
+    return :refused(:source_has_another_tie)
   }
 
   @connect(source, destination, named)
@@ -143,10 +147,10 @@ fn Model.decide(self, source: Int, destination: Int, is_override: Bool, named: [
   if all_ways.is_empty() { return :refused(:frames_not_joined) }
 
   ways = all_ways.filter(way => {
-    way.all(n => not @ties[n].is_out and not @breaks_a_rule(n, source, destination))
+    way.all(n => not @ties[n].is_out and not @breaks_a_rule(n, way, source, destination))
   })
 
-  open = ways.filter(way => way.all(n => @may_use(n, source, destination)))
+  open = ways.filter(way => way.all(n => @may_use(n, way, source, destination)))
   if open.min_by(way => @rank(way, source)) is some(way) {
     return @taking(way, source, destination)
   }
@@ -154,7 +158,7 @@ fn Model.decide(self, source: Int, destination: Int, is_override: Bool, named: [
   if not is_override { return :refused(:no_free_tie) }
 
   allowed = ways.filter(way => {
-    named.is_empty() or way.all(n => named.has(n) or @may_use(n, source, destination))
+    named.is_empty() or way.all(n => named.has(n) or @may_use(n, way, source, destination))
   })
 
   best = allowed.min_by(way => {
@@ -166,34 +170,39 @@ fn Model.decide(self, source: Int, destination: Int, is_override: Bool, named: [
 }
 
 // True if giving the source this tie would break rule 3 or 14 of NOTES.md.
-fn Model.breaks_a_rule(self, n: Int, source: Int, destination: Int) -> Bool {
+fn Model.breaks_a_rule(self, n: Int, way: [Int], source: Int, destination: Int) -> Bool {
   wanted = @ties[n]
-  wanted.source != source and @ties.any(tie => {
+  not @shares(n, way, source) and @ties.any(tie => {
     is_parallel = tie.from == wanted.from and tie.to == wanted.to
     tie.source == source and (is_parallel or tie.to == @destination_frames[destination])
   })
 }
 
+// A second tie can be shared only along with the first tie that feeds it.
+fn Model.shares(self, n: Int, way: [Int], source: Int) -> Bool {
+  @ties[n].source == source and (n == way[0] or @ties[n].feeder == way[0])
+}
+
 fn Model.taking(self, way: [Int], source: Int, destination: Int) -> Answer {
-  legs = way.map(tie => ModelLeg { tie, is_fresh: @ties[tie].source != source })
+  legs = way.map(tie => ModelLeg { tie, is_fresh: not @shares(tie, way, source) })
   :routed(legs, @lost_by(way, source, destination))
 }
 
 fn Model.lost_by(self, way: [Int], source: Int, destination: Int) -> List<Int> {
-  fed = way.filter(n => @ties[n].source != source).flat_map(n => @ties[n].fed)
+  fed = way.filter(n => not @shares(n, way, source)).flat_map(n => @ties[n].fed)
   Set.of(fed).keys().filter(n => n != destination).sorted()
 }
 
-fn Model.may_use(self, n: Int, source: Int, destination: Int) -> Bool {
+fn Model.may_use(self, n: Int, way: [Int], source: Int, destination: Int) -> Bool {
   tie = @ties[n]
   is_own = tie.fed == [destination] and not @on_air[destination]
-  tie.source == source or tie.source is none or is_own
+  @shares(n, way, source) or tie.source is none or is_own
 }
 
 // An ordinary request's order of ways, lowest first.
 fn Model.rank(self, way: [Int], source: Int) -> List<Int> {
-  switched = way.count(n => @ties[n].source != source)
-  in_use = way.count(n => @ties[n].source is some(carried) and carried != source)
+  switched = way.count(n => not @shares(n, way, source))
+  in_use = way.count(n => @ties[n].source is not none and not @shares(n, way, source))
   [switched, way.size, in_use, way[0], way[way.size - 1]]
 }
 
@@ -208,6 +217,8 @@ fn Model.connect(edit self, source: Int, destination: Int, way: [Int]) {
     @ties[n].source = source
     @ties[n].fed.push(destination)
   }
+
+  if way is [first, second] { @ties[second].feeder = first }
 }
 
 fn Model.let_go(edit self, destination: Int) {
@@ -215,7 +226,10 @@ fn Model.let_go(edit self, destination: Int) {
   @ways[destination] = []
   for edit tie in @ties {
     tie.fed.retain(fed => fed != destination)
-    if tie.fed.is_empty() { tie.source = none }
+    if tie.fed.is_empty() {
+      tie.source = none
+      tie.feeder = none
+    }
   }
 }
 

@@ -78,7 +78,6 @@ test "a record has to agree with what the ties carry, and may be repeated" {
   pool.record(cam_4, program, [tie_2])
 
   expect pool.record(news, mon_1, [tie_2]) fails :tie_has_another_source
-  expect pool.record(cam_4, mon_1, [tie_1]) fails :source_has_another_tie
   expect pool.source_at(mon_1) is none and pool.is_free(tie_1)
 
   for _ in 0..2 { expect pool.record(cam_4, mon_1, [tie_2]) succeeds }
@@ -87,15 +86,15 @@ test "a record has to agree with what the ties carry, and may be repeated" {
   expect pool.source_at(mon_1) is none and pool.ties_feeding(mon_1) == []
 }
 
-test "a tie's other source is reported before a source's other tie, which a request then reuses" {
+test "a source is recorded on a second tie once that's free, and a request reuses the earlier" {
   var Plant { pool, tie_1, tie_2, cam_4, news, program, mon_1, mon_2, .. } = Plant.new()
   pool.record(cam_4, program, [tie_2])
   pool.record(news, mon_1, [tie_1])
   expect pool.record(cam_4, mon_2, [tie_1]) fails :tie_has_another_source
 
   pool.release(mon_1)
-  expect pool.record(cam_4, mon_2, [tie_1]) fails :source_has_another_tie
-  expect pool.route(cam_4, mon_2) == [:reused(tie_2)]
+  expect pool.record(cam_4, mon_2, [tie_1]) succeeds
+  expect pool.route(cam_4, mon_1) == [:reused(tie_1)]
 }
 
 test "a record never replaces a destination's route" {
