@@ -52,3 +52,16 @@ test "a second tie is shared only along with the first tie that feeds it" {
   expect pool.record(cam_4, mon_2, [up_1, down_1]) fails :source_has_another_tie
   expect pool.route(cam_4, mon_2) == [:reused(up_1), :reused(down_2)]
 }
+
+test "only the override switches a second tie to another first tie, though both have the source" {
+  var Plant { pool, up_1, up_2, down_1, down_2, cam_4, bars, rec, program, mon_1, mon_2, .. } =
+    Plant.new()
+  pool.record(cam_4, mon_1, [up_1, down_1])
+  pool.record(cam_4, rec, [up_2])
+  pool.record(bars, program, [down_2])
+  pool.set_in_service(up_1, false)
+
+  expect pool.route(cam_4, mon_2) fails :no_free_tie
+  expect pool.seize(cam_4, mon_2, each(none, down_1))
+    == Seizure { route: [:reused(up_2), :fresh(down_1)], lost: [mon_1] }
+}

@@ -105,28 +105,84 @@ test "a request goes round a direct tie that's out of service, and stays when it
   expect pool.route(news, mon_1) == [:fresh(direct)]
 }
 
-// These are about NOTES.md's open question.
+// A source that's still on a tie that's out of service.
 
-test "a source that reaches the frame by a tie that's out of service gets no fresh tie" {
+test "the override for a source on a bad tie takes the spare ones, and spares the air" {
+  var Plant { pool, studio, control, up_2, up_1, down_1, cam_4, news, rec, program, mon_1, .. } =
+    Plant.new()
+  _ = pool.route(cam_4, rec)
+  _ = pool.add_tie("DIRECT", from: studio, to: control)
+  _ = pool.route(news, program)
+  pool.set_in_service(up_1, false)
+  expect pool.seize(cam_4, mon_1) == Seizure { route: [:fresh(up_2), :fresh(down_1)], lost: [] }
+}
+
+test "a source on a bad direct tie goes round by a hub" {
+  var Plant { pool, studio, control, up_1, down_1, cam_4, program, mon_1, .. } = Plant.new()
+  direct = pool.add_tie("DIRECT", from: studio, to: control)
+  _ = pool.route(cam_4, mon_1)
+  pool.set_in_service(direct, false)
+
+  route = if each(false, true) {
+    pool.seize(cam_4, program).route
+  } else {
+    pool.route(cam_4, program)
+  }
+
+  expect route == [:fresh(up_1), :fresh(down_1)]
+}
+
+test "a source on a bad way through a hub takes a direct tie" {
   var Plant { pool, studio, control, up_1, down_1, cam_4, program, mon_1, .. } = Plant.new()
   _ = pool.route(cam_4, program)
   direct = pool.add_tie("DIRECT", from: studio, to: control)
   pool.set_in_service(each(up_1, down_1), false)
-  expect pool.route(cam_4, mon_1) fails :no_free_tie
-  expect pool.seize(cam_4, mon_1, each(none, direct)) fails :no_free_tie
+  expect pool.route(cam_4, mon_1) == [:fresh(direct)]
 
   pool.release(program)
-  expect pool.route(cam_4, program) == [:fresh(direct)]
-  expect pool.route(cam_4, mon_1) == [:reused(direct)]
+  expect pool.route(cam_4, program) == [:reused(direct)]
 }
 
-test "a source gets no tie beside its own that's out of service, but may go another way" {
+test "a source on a bad second tie gets the one beside it, and stays when that's put back" {
+  var Plant { pool, up_1, down_1, down_2, cam_4, program, mon_1, mon_2, .. } = Plant.new()
+  _ = pool.route(cam_4, mon_1)
+  pool.set_in_service(down_1, false)
+  expect pool.route(cam_4, program) == [:reused(up_1), :fresh(down_2)]
+
+  pool.set_in_service(down_1, true)
+  expect pool.ties_feeding(program) == [up_1, down_2]
+  expect pool.route(cam_4, mon_2) == [:reused(up_1), :reused(down_1)]
+}
+
+test "a source on a bad first tie gets a whole new way, since its second tie can't be shared" {
+  var Plant { pool, up_1, up_2, down_1, down_2, cam_4, rec, program, mon_1, .. } = Plant.new()
+  _ = pool.route(cam_4, mon_1)
+  pool.set_in_service(up_1, false)
+  expect pool.route(cam_4, program) == [:fresh(up_2), :fresh(down_2)]
+  expect pool.ties_feeding(mon_1) == [up_1, down_1]
+
+  pool.set_in_service(up_1, true)
+  pool.release(mon_1)
+  expect pool.route(cam_4, rec) == [:reused(up_2)]
+  expect pool.is_free(up_1)
+}
+
+test "only the override takes a second tie from the same source's bad first tie" {
+  var Plant { pool, up_1, up_2, down_1, cam_4, bars, program, mon_1, mon_2, .. } = Plant.new()
+  _ = pool.route(cam_4, mon_1)
+  _ = pool.route(bars, program)
+  pool.set_in_service(up_1, false)
+
+  expect pool.route(cam_4, mon_2) fails :no_free_tie
+  expect pool.seize(cam_4, mon_2)
+    == Seizure { route: [:fresh(up_2), :fresh(down_1)], lost: [mon_1] }
+  expect pool.is_free(up_1) and pool.source_at(program) == bars
+}
+
+test "a source on a bad tie still takes the shorter way, where there's a choice" {
   var Plant { pool, studio, control, up_1, cam_4, rec, program, .. } = Plant.new()
   _ = pool.route(cam_4, rec)
   pool.set_in_service(up_1, false)
-  expect pool.route(cam_4, program) fails :no_free_tie
-  expect pool.seize(cam_4, program) fails :no_free_tie
-
   direct = pool.add_tie("DIRECT", from: studio, to: control)
   expect pool.route(cam_4, program) == [:fresh(direct)]
 }
