@@ -356,6 +356,9 @@ pub fn Pool.route(edit self, source: SourceId, destination: DestinationId) -> Ro
     (old self).is_best(source, destination, @way_to(destination), :ordinary)
   }
 
+  // Nothing that other ties carry can keep a source off a way that's all free and in service.
+  claim if (old self).has_spare_way(source, destination) { succeeds }
+
   // Asking again for the same source moves nothing.
   claim if (old self).source_at(destination) == source {
     succeeds
@@ -496,6 +499,7 @@ pub restricted fn Pool.seize(
 
   // Nobody loses a picture for nothing, or unless they were on a tie that was switched.
   claim if succeeds and (old self).can_route(source, destination) { result.lost.is_empty() }
+  claim if succeeds and (old self).has_spare_way(source, destination) { result.lost.is_empty() }
   claim if succeeds {
     every lost in result.lost {
       (old self).blacks_out(@way_to(destination), source, destination, lost)
@@ -1024,6 +1028,10 @@ pub spec fn Pool.feeds_nothing(self, tie: TieId) -> Bool {
 
 pub spec fn Pool.is_spare(self, tie: TieId) -> Bool { @feeds_nothing(tie) and @is_in_service(tie) }
 
+pub spec fn Pool.has_spare_way(self, source: SourceId, destination: DestinationId) -> Bool {
+  any way: List<TieId> { @is_path(source, destination, way) and every tie in way { @is_spare(tie) } }
+}
+
 // True if the equipment and the marks are as they were.
 pub spec fn Pool.has_plant_of(self, before: Pool) -> Bool {
   identical(@frames, before.frames)
@@ -1130,11 +1138,6 @@ pub spec fn Pool.could_share_a_way(self, source: SourceId, destination: Destinat
   }
 }
 
-// True if another tie between the same two frames carries the source.
-pub spec fn Pool.goes_by_another_tie(self, source: SourceId, tie: TieId) -> Bool {
-  any other: TieId { @are_parallel(tie, other) and @source_on(other) == source }
-}
-
 // True if the destination shows the source that it did before, by the same ties.
 pub spec fn Pool.is_undisturbed(self, destination: DestinationId, before: Pool) -> Bool {
   @source_at(destination) == before.source_at(destination)
@@ -1176,7 +1179,7 @@ pub spec fn Pool.may_use(
   reach: Reach,
 ) -> Bool {
   if @is_set_for(tie, source, first) { return @is_in_service(tie) or @feeds(tie, destination) }
-  if not @is_in_service(tie) or @would_double_up(tie, source, destination) { return false }
+  if not @is_in_service(tie) { return false }
 
   @feeds_nothing(tie)
     or (@feeds_only(tie, destination) and not @is_on_air(destination))
@@ -1187,17 +1190,6 @@ pub spec fn Pool.may_use(
 // True if a tie that's out of service carries the source.
 pub spec fn Pool.is_stranded(self, source: SourceId) -> Bool {
   any tie: TieId { @source_on(tie) == source and not @is_in_service(tie) }
-}
-
-// True if a stranded source can't have this tie fresh, since it has already reached the
-// destination's frame, or runs between the same two frames. Any other source would share that tie.
-pub spec fn Pool.would_double_up(
-  self,
-  tie: TieId,
-  source: SourceId,
-  destination: DestinationId,
-) -> Bool {
-  @is_stranded(source) and (@has_arrived(source, destination) or @goes_by_another_tie(source, tie))
 }
 
 pub spec fn Reach.names(self, tie: TieId) -> Bool {

@@ -146,10 +146,7 @@ fn Model.decide(self, source: Int, destination: Int, is_override: Bool, named: [
   if @pictures[destination] == source { return @taking(@ways[destination], source, destination) }
   if all_ways.is_empty() { return :refused(:frames_not_joined) }
 
-  ways = all_ways.filter(way => {
-    way.all(n => not @ties[n].is_out and not @breaks_a_rule(n, way, source, destination))
-  })
-
+  ways = all_ways.filter(way => way.all(n => not @ties[n].is_out))
   open = ways.filter(way => way.all(n => @may_use(n, way, source, destination)))
   if open.min_by(way => @rank(way, source)) is some(way) {
     return @taking(way, source, destination)
@@ -167,15 +164,6 @@ fn Model.decide(self, source: Int, destination: Int, is_override: Bool, named: [
   })
 
   if best is some(way) { @taking(way, source, destination) } else { :refused(:no_free_tie) }
-}
-
-// True if giving the source this tie would break rule 3 or 14 of NOTES.md.
-fn Model.breaks_a_rule(self, n: Int, way: [Int], source: Int, destination: Int) -> Bool {
-  wanted = @ties[n]
-  not @shares(n, way, source) and @ties.any(tie => {
-    is_parallel = tie.from == wanted.from and tie.to == wanted.to
-    tie.source == source and (is_parallel or tie.to == @destination_frames[destination])
-  })
 }
 
 // A second tie can be shared only along with the first tie that feeds it.
