@@ -1,15 +1,15 @@
 # Notes
 
 ## Open questions
-- **May a source take a second tie while it's still on one that's out of service?** Say PROGRAM has CAM 4 by UP 1 and DOWN 1, DOWN 1 is taken out, and MON 1 asks for CAM 4. The ticket "Take a tie out of service" would give it DOWN 2, but rules 3 and 14 forbid that, and the ticket doesn't name them. So they stand, and the request is refused, even with the override, until PROGRAM lets go or DOWN 1 is put back. The owner could instead relax those two rules, or let MON 1 share the bad tie.
+None.
 
 ## What must always hold
 1. A tie carries at most one source, so every destination on it sees the picture that it asked for.
 2. A tie is free exactly when it feeds no destination. It feeds every destination whose route uses it, near or far.
-3. A request never gets a fresh tie while one that already carries its source reaches its frame.
+3. A request gets no fresh tie while it could share a whole way, or beside a tie that it could share. A tie that's out of service can't be shared, so it keeps its source off no other.
 4. Without the override, neither tie that feeds an on-air destination is ever switched, to another source or another first tie, and no call changes the picture of a destination that it doesn't name. That goes for every public function, including one that's added later.
 5. With the override, every destination that lost its picture is returned to the caller, once, in whatever frame, and no other is.
-6. A request is refused only when there's no way that it may use, or it names an unknown id or an unsuitable tie. It gets its whole way, or changes nothing.
+6. A request is refused only when there's no way in service that it may use, or it names an unknown id or an unsuitable tie. It gets its whole way, or changes nothing.
 7. Left to choose, the override blacks out as few on-air destinations as any way that it may use would, and then as few in all.
 8. The override is clearly marked: plant software can ban it or keep it to one module, and another package needs a grant for it.
 9. Equipment in known frames is always accepted, unless it's a tie within one frame, and stays as it was described. Adding it disturbs no route.
@@ -25,8 +25,9 @@
 19. Switching the frames as each answer says gives every destination its picture, by the very ties that the pool names for it.
 
 ## Other rules
-- An ordinary request may use a tie in service that carries its source, a free one, or one that its destination has to itself while off air. An on-air destination may not switch its own tie, and needs another or the override.
-- A request, with or without the override, passes over a tie that's out of service, even one that carries its source or that its destination has to itself. It also passes over any way that would then break rule 3 or 14.
+- An ordinary request may use a tie in service that it can share, a free one, or one that its destination has to itself while off air. An on-air destination may not switch its own tie, and needs another or the override.
+- A request, with or without the override, passes over a tie that's out of service, even one that carries its source or that its destination has to itself.
+- Only the override may take a second tie that carries its source from another first tie. That tie is then fresh, it counts as switched while in use, and those that it fed are lost.
 - Of the ways that it may use, it takes the one that switches the fewest ties, then has fewer ties, then switches the fewest that are in use, and then has the earliest added first tie, and then second. No other route is moved to make room.
 - Frames are "not joined" only if there's no way, in service or not. Any other request that can't be met is refused since no tie is free.
 - The ties that could carry a route are those on any way, in service or not, each once, in the order added. Within one frame there are none.

@@ -97,8 +97,10 @@ PROGRAM needs a switch in all three frames. REC then shares UP 1, and needs just
     In Control, connect DOWN 1 to PROGRAM
     In Hub, connect UP 1 to REC
 
-A request may use a tie in service that carries its source, a free one, or one that its destination has to itself while off air. Of the ways that it may use, it takes the one that:
-1. switches the fewest ties to a new source;
+A request may use a tie in service that carries its source, a free one, or one that its destination has to itself while off air. But a route's second tie is fed by one first tie, and can be shared only along with that one. On any other way it counts as carrying another source, so only the override may switch it.
+
+Of the ways that it may use, a request takes the one that:
+1. switches the fewest ties;
 2. then has fewer ties;
 3. then switches the fewest that are in use;
 4. then has the earliest added first tie, and then second.
@@ -108,11 +110,11 @@ So it also goes round when the direct ties are busy. A destination that already 
 ## A bad cable
 `set_in_service(tie, false)` keeps requests off a tie until `set_in_service(tie, true)` puts it back. A new tie is in service, and repeating a mark changes nothing.
 
-Marking switches nothing. The tie's routes stay until they're released, replaced or lost, and a destination that asks again for the source that it shows stays as it is. Once the tie feeds nobody it's free, and still out of service.
+Marking switches nothing, and putting a tie back moves no route. The tie's routes stay until they're released, replaced or lost, and a destination that asks again for the source that it shows stays as it is. Once the tie feeds nobody it's free, and still out of service.
 
 `route` and `seize` pass over the tie, and take the best of the other ways, or fail with `:no_free_tie`. They neither switch it nor share it with another destination.
 
-**While the tie still carries a source, a request for that source may be refused though other ties are free,** even with the override. A source never takes two ties between the same two frames, or a fresh tie once it has reached the destination's frame. So to move a source off a bad tie, release all of the tie's destinations, and then route them again:
+A bad tie doesn't keep its source off any other, so a new request for that source gets a spare one. To move the routes that are already on it, release all of its destinations, and then route them again:
 
 ```stet
 pool.set_in_service(tie, false)

@@ -47,7 +47,7 @@ pub data Seizure { route: Route, lost: List<DestinationId> }
 
 // Why a call was refused. A refused call changes nothing.
 pub table Refusal               | message: Str {
-  no_free_tie                   | "every way between the two frames needs a tie that's in use or out of service, or the source is still on one that's out of service"
+  no_free_tie                   | "every way between the two frames needs a tie that's in use or out of service"
   frames_not_joined             | "no way of one or two ties runs from the source's frame to the destination's"
   unsuitable_tie                | "the ties named don't fit a way between the two frames, or one to sacrifice is out of service"
   tie_within_one_frame          | "a tie has to join two different frames"
@@ -738,11 +738,7 @@ fn Pool.contending_ways(
     if @is_open(source, destination, way, reach) { @has_match(result, way, source) }
   }
 
-  // A source gets no fresh tie once it has reached the frame, even by a tie that's out of service.
-  // If it came by ties in service, sharing those is the best way anyhow.
-  must_reuse = @is_on_tie_out_of_service(source) and @has_reached(source, to)
-
-  direct = @first_contenders(from, to, source, destination, reach, must_reuse)
+  direct = @first_contenders(from, to, source, destination, reach)
   var ways = direct.map(tie => List.filled(1, tie))
   thirds = @frames.ids()
   for at, third in thirds {
@@ -754,8 +750,8 @@ fn Pool.contending_ways(
       }
     }
 
-    firsts = @first_contenders(from, third, source, destination, reach, must_reuse)
-    seconds = @contenders_to_switch(third, to, destination, reach, must_reuse)
+    firsts = @first_contenders(from, third, source, destination, reach)
+    seconds = @contenders_to_switch(third, to, destination, reach)
     through = pairs(firsts, seconds) + @ways_to_share(third, to, source)
     prove every way: List<TieId> {
       if @is_open(source, destination, way, reach)
@@ -770,20 +766,6 @@ fn Pool.contending_ways(
   }
 
   ways
-}
-
-// True if a tie that's out of service carries the source.
-fn Pool.is_on_tie_out_of_service(self, source: SourceId) -> Bool {
-  claim result == @is_stranded(source)
-
-  @out_of_service.any(tie => @source_on(tie) == source)
-}
-
-// True if a tie carries the source into the frame.
-fn Pool.has_reached(self, source: SourceId, frame: FrameId) -> Bool {
-  claim result == any tie: TieId { @source_on(tie) == source and @ties.get(tie)?.to == frame }
-
-  @frames.ids().any(from => @ties_between(from, frame).any(tie => @source_on(tie) == source))
 }
 
 fn pairs(firsts: [TieId], seconds: [TieId]) -> List<List<TieId>> {
@@ -813,15 +795,13 @@ fn Pool.first_contenders(
   source: SourceId,
   destination: DestinationId,
   reach: Reach,
-  must_reuse: Bool,
 ) -> List<TieId> {
   ties = @ties_between(from, to)
   if ties.first_where(tie => @source_on(tie) == source and @is_in_service(tie)) is some(tie) {
     return [tie]
   }
 
-  if ties.any(tie => @source_on(tie) == source) { return [] }
-  @contenders_to_switch(from, to, destination, reach, must_reuse)
+  @contenders_to_switch(from, to, destination, reach)
 }
 
 // Returns the ties between two frames that the best way might switch. The first free one in service
@@ -832,9 +812,7 @@ fn Pool.contenders_to_switch(
   to: FrameId,
   destination: DestinationId,
   reach: Reach,
-  must_reuse: Bool,
 ) -> List<TieId> {
-  if must_reuse { return [] }
   ties = @ties_between(from, to)
   if ties.first_where(tie => @is_free(tie) and @is_in_service(tie)) is some(tie) { return [tie] }
   ties.filter(tie => @may_switch(tie, destination, reach) and @is_in_service(tie))
@@ -1029,7 +1007,9 @@ pub spec fn Pool.feeds_nothing(self, tie: TieId) -> Bool {
 pub spec fn Pool.is_spare(self, tie: TieId) -> Bool { @feeds_nothing(tie) and @is_in_service(tie) }
 
 pub spec fn Pool.has_spare_way(self, source: SourceId, destination: DestinationId) -> Bool {
-  any way: List<TieId> { @is_path(source, destination, way) and every tie in way { @is_spare(tie) } }
+  any way: List<TieId> {
+    @is_path(source, destination, way) and every tie in way { @is_spare(tie) }
+  }
 }
 
 // True if the equipment and the marks are as they were.
@@ -1187,11 +1167,6 @@ pub spec fn Pool.may_use(
     or reach.names(tie)
 }
 
-// True if a tie that's out of service carries the source.
-pub spec fn Pool.is_stranded(self, source: SourceId) -> Bool {
-  any tie: TieId { @source_on(tie) == source and not @is_in_service(tie) }
-}
-
 pub spec fn Reach.names(self, tie: TieId) -> Bool {
   self is :override(a, b) and (a == tie or b == tie)
 }
@@ -1276,13 +1251,6 @@ pub spec fn Pool.toll(self, way: [TieId], source: SourceId, asking: DestinationI
   opaque
   lost = @destinations.ids().filter(each => @blacks_out(way, source, asking, each))
   (lost.count(each => @is_on_air(each)), lost.size)
-}
-
-// True if a tie carries the source into the destination's frame.
-pub spec fn Pool.has_arrived(self, source: SourceId, destination: DestinationId) -> Bool {
-  any tie: TieId {
-    @source_on(tie) == source and @ties.get(tie)?.to == @destinations.get(destination)?.frame
-  }
 }
 
 // True if what the refusal says of this request is so.

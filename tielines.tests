@@ -245,7 +245,7 @@ test "an unknown id is refused, and is linked to nothing" {
 // The claims are about which refusal is given, and not the words that an operator reads.
 test "each refusal is put in its own words" {
   expect Refusal.all.map(refusal => "{refusal.name}: {refusal}") == [
-    "no_free_tie: every way between the two frames needs a tie that's in use or out of service, or the source is still on one that's out of service",
+    "no_free_tie: every way between the two frames needs a tie that's in use or out of service",
     "frames_not_joined: no way of one or two ties runs from the source's frame to the destination's",
     "unsuitable_tie: the ties named don't fit a way between the two frames, or one to sacrifice is out of service",
     "tie_within_one_frame: a tie has to join two different frames",

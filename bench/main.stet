@@ -56,7 +56,6 @@ fn main() -> u8 {
     _ = pool.seize(cameras[n], monitor) catch _ { panic("refused") }
   })
 
-  // A request looks for its source on every tie that's out of service.
   for tie in pool.ties.ids() { pool.set_in_service(tie, false) }
   latecomer = pool.add_source("CAM", studio)
   out_of_service = timed("refused, all out of service", _ => {
