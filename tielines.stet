@@ -738,8 +738,7 @@ fn Pool.contending_ways(
     if @is_open(source, destination, way, reach) { @has_match(result, way, source) }
   }
 
-  direct = @first_contenders(from, to, source, destination, reach)
-  var ways = direct.map(tie => List.filled(1, tie))
+  var ways = @first_contenders(from, to, source, destination, reach).map(tie => List.filled(1, tie))
   thirds = @frames.ids()
   for at, third in thirds {
     invariant every way in ways { @is_contending(source, destination, way, reach) }
@@ -750,22 +749,63 @@ fn Pool.contending_ways(
       }
     }
 
-    firsts = @first_contenders(from, third, source, destination, reach)
-    seconds = @contenders_to_switch(third, to, destination, reach)
-    through = pairs(firsts, seconds) + @ways_to_share(third, to, source)
-    prove every way: List<TieId> {
-      if @is_open(source, destination, way, reach)
-          and way.size == 2
-          and @runs(way[0], from, third) {
-        @has_match(through, way, source)
-      }
-    }
-
+    through = @ways_through(from, third, to, source, destination, reach)
     proof @matches_stay(ways, through, source)
     ways.append(through)
   }
 
   ways
+}
+
+// Returns the ways through one third frame that the best of those is among.
+fn Pool.ways_through(
+  self,
+  from: FrameId,
+  third: FrameId,
+  to: FrameId,
+  source: SourceId,
+  destination: DestinationId,
+  reach: Reach,
+) -> List<List<TieId>> {
+  proved require from != to
+  proved require @sources.get(source)?.frame == from and @destinations.get(destination)?.frame == to
+  proved require @source_at(destination) != source
+  claim every way in result { @is_contending(source, destination, way, reach) }
+  claim every way: List<TieId> {
+    if @is_open(source, destination, way, reach) and way.size == 2 and @runs(way[0], from, third) {
+      @has_match(result, way, source)
+    }
+  }
+
+  firsts = @first_contenders(from, third, source, destination, reach)
+  seconds = @contenders_to_switch(third, to, destination, reach)
+  switching = pairs(firsts, seconds)
+  sharing = @ways_to_share(third, to, source)
+  prove every way in switching { @is_contending(source, destination, way, reach) } by {
+    @pair_contends(source, destination, way, reach)
+  }
+
+  prove every way in sharing { @is_contending(source, destination, way, reach) } by {
+    @shared_way_contends(source, destination, way, reach)
+  }
+
+  prove every way: List<TieId> {
+    if @is_open(source, destination, way, reach) and way.size == 2 and @runs(way[0], from, third) {
+      @has_match(switching, way, source) or @has_match(sharing, way, source)
+    }
+  } by {
+    prove @may_use(way[0], way[0], source, destination, reach)
+    prove @may_use(way[1], way[0], source, destination, reach) and @runs(way[1], third, to)
+    if @is_set_for(way[1], source, way[0]) {
+      prove sharing.has([way[0], way[1]])
+      prove @matches([way[0], way[1]], way, source)
+    } else {
+      @pair_matches(switching, firsts, seconds, way, source)
+    }
+  }
+
+  proof @matches_stay(switching, sharing, source)
+  switching + sharing
 }
 
 fn pairs(firsts: [TieId], seconds: [TieId]) -> List<List<TieId>> {
@@ -779,6 +819,25 @@ fn pairs(firsts: [TieId], seconds: [TieId]) -> List<List<TieId>> {
 
 // Returns the ways in service that already carry the source through a third frame to another.
 fn Pool.ways_to_share(self, third: FrameId, to: FrameId, source: SourceId) -> List<List<TieId>> {
+  claim every way in result {
+    way.size == 2
+      and way[0] != way[1]
+      and @runs(way[1], third, to)
+      and every tie in way { @is_set_for(tie, source, way[0]) and @is_in_service(tie) }
+  }
+
+  claim every first: TieId {
+    every second: TieId {
+      if first != second
+          and @runs(second, third, to)
+          and @is_set_for(second, source, first)
+          and @is_in_service(first)
+          and @is_in_service(second) {
+        result.has([first, second])
+      }
+    }
+  }
+
   @ties_between(third, to).filter_map(second => {
     if @source_on(second) != source or not @is_in_service(second) { return none }
     first = try @first_tie_of(second)
@@ -796,6 +855,19 @@ fn Pool.first_contenders(
   destination: DestinationId,
   reach: Reach,
 ) -> List<TieId> {
+  proved require @sources.get(source)?.frame == from and @source_at(destination) != source
+  claim every tie in result {
+    @runs(tie, from, to)
+      and @may_use(tie, tie, source, destination, reach)
+      and (@is_set_for(tie, source, tie) or @is_worth_switching(tie, source))
+  }
+
+  claim every tie: TieId {
+    if @runs(tie, from, to) and @may_use(tie, tie, source, destination, reach) {
+      any contender in result { @is_no_worse(contender, contender, tie, tie, source) }
+    }
+  }
+
   ties = @ties_between(from, to)
   if ties.first_where(tie => @source_on(tie) == source and @is_in_service(tie)) is some(tie) {
     return [tie]
@@ -813,6 +885,19 @@ fn Pool.contenders_to_switch(
   destination: DestinationId,
   reach: Reach,
 ) -> List<TieId> {
+  claim every tie in result {
+    @runs(tie, from, to)
+      and @may_take(tie, destination, reach)
+      and (@feeds_nothing(tie)
+        or every other: TieId { not (@runs(other, from, to) and @is_spare(other)) })
+  }
+
+  claim every tie: TieId {
+    if @runs(tie, from, to) and @may_take(tie, destination, reach) {
+      any contender in result { contender == tie or @feeds_nothing(contender) }
+    }
+  }
+
   ties = @ties_between(from, to)
   if ties.first_where(tie => @is_free(tie) and @is_in_service(tie)) is some(tie) { return [tie] }
   ties.filter(tie => @may_switch(tie, destination, reach) and @is_in_service(tie))
@@ -858,10 +943,10 @@ fn Pool.blacked_out_by(
   }
 
   first = way.get(0) else return []
-  lost: List<DestinationId> = if @source_on(first) == source {
-    []
-  } else {
+  lost: List<DestinationId> = if @needs_switching(first, way, source) {
     @others_fed_by(first, destination)
+  } else {
+    []
   }
 
   second = way.get(1) else return lost
@@ -1159,6 +1244,11 @@ pub spec fn Pool.may_use(
   reach: Reach,
 ) -> Bool {
   if @is_set_for(tie, source, first) { return @is_in_service(tie) or @feeds(tie, destination) }
+  @may_take(tie, destination, reach)
+}
+
+// True if a request may switch the tie.
+pub spec fn Pool.may_take(self, tie: TieId, destination: DestinationId, reach: Reach) -> Bool {
   if not @is_in_service(tie) { return false }
 
   @feeds_nothing(tie)

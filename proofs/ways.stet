@@ -28,12 +28,22 @@ spec fn Pool.is_contending(
   @is_open(source, destination, way, reach) and @is_thrifty(way, source)
 }
 
-// True if each tie of the way costs no more than the one in its place on the other.
+// True if a tie costs no more than the other, on ways that begin with `first` and `other_first`.
+spec fn Pool.is_no_worse(
+  self,
+  tie: TieId,
+  first: TieId?,
+  other: TieId,
+  other_first: TieId?,
+  source: SourceId,
+) -> Bool {
+  @is_set_for(tie, source, first)
+    or (not @is_set_for(other, source, other_first) and (tie == other or @feeds_nothing(tie)))
+}
+
 spec fn Pool.matches(self, way: [TieId], other: [TieId], source: SourceId) -> Bool {
   way.size == other.size and every at in 0..way.size {
-    @is_set_for(way[at], source, way.first())
-      or (not @is_set_for(other[at], source, other.first())
-        and (way[at] == other[at] or @feeds_nothing(way[at])))
+    @is_no_worse(way[at], way.first(), other[at], other.first(), source)
   }
 }
 
@@ -84,6 +94,59 @@ proof fn Pool.least_is_best(
       @match_costs_no_more(way, other, source, destination)
     }
   }
+}
+
+proof fn Pool.pair_contends(
+  self,
+  source: SourceId,
+  destination: DestinationId,
+  way: [TieId],
+  reach: Reach,
+) {
+  require way.size == 2, @is_path(source, destination, way)
+  require @may_use(way[0], way[0], source, destination, reach)
+  require @is_set_for(way[0], source, way[0]) or @is_worth_switching(way[0], source)
+  require @may_take(way[1], destination, reach)
+  require @feeds_nothing(way[1])
+    or every other: TieId { not (@are_parallel(way[1], other) and @is_spare(other)) }
+
+  claim @is_contending(source, destination, way, reach)
+
+  prove @is_worth_switching(way[1], source)
+}
+
+proof fn Pool.shared_way_contends(
+  self,
+  source: SourceId,
+  destination: DestinationId,
+  way: [TieId],
+  reach: Reach,
+) {
+  require way.size == 2, way[0] != way[1]
+  require @destinations.has(destination)
+  require @ties.get(way[1])?.to == @destinations.get(destination)?.frame
+  require every tie in way { @is_set_for(tie, source, way[0]) and @is_in_service(tie) }
+  claim @is_contending(source, destination, way, reach)
+
+  prove @is_path(source, destination, way)
+}
+
+proof fn Pool.pair_matches(
+  self,
+  ways: [List<TieId>],
+  firsts: [TieId],
+  seconds: [TieId],
+  other: [TieId],
+  source: SourceId,
+) {
+  require other.size == 2, not @is_set_for(other[1], source, other[0])
+  require any first in firsts { @is_no_worse(first, first, other[0], other[0], source) }
+  require any second in seconds { second == other[1] or @feeds_nothing(second) }
+  require every first in firsts {
+    every second in seconds { ways.has([first, second]) }
+  }
+
+  claim @has_match(ways, other, source)
 }
 
 proof fn Pool.matches_stay(self, ways: [List<TieId>], more: [List<TieId>], source: SourceId) {
