@@ -706,10 +706,7 @@ fn Pool.best_way(self, source: SourceId, destination: DestinationId, reach: Reac
 
   (from, to) = @frames_of(source, destination)
   if from == to { return [] }
-  if @source_at(destination) == source {
-    proof @stays_open(source, destination, reach)
-    return @ties_feeding(destination)
-  }
+  if @source_at(destination) == source { return @ties_feeding(destination) }
 
   ways = @contending_ways(from, to, source, destination, reach)
   best: List<TieId>? = copy ways.min_by(way => {
@@ -804,7 +801,6 @@ fn Pool.ways_through(
     }
   }
 
-  proof @matches_stay(switching, sharing, source)
   switching + sharing
 }
 

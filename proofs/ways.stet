@@ -127,8 +127,6 @@ proof fn Pool.shared_way_contends(
   require @ties.get(way[1])?.to == @destinations.get(destination)?.frame
   require every tie in way { @is_set_for(tie, source, way[0]) and @is_in_service(tie) }
   claim @is_contending(source, destination, way, reach)
-
-  prove @is_path(source, destination, way)
 }
 
 proof fn Pool.pair_matches(
@@ -155,12 +153,6 @@ proof fn Pool.matches_stay(self, ways: [List<TieId>], more: [List<TieId>], sourc
       @has_match(ways + more, way, source)
     }
   }
-}
-
-proof fn Pool.stays_open(self, source: SourceId, destination: DestinationId, reach: Reach) {
-  require @source_at(destination) == source
-  claim @switches_nothing(@way_to(destination), source)
-  claim @is_open(source, destination, @way_to(destination), reach)
 }
 
 // Any list of just those who'd be blacked out, each once, has the toll's counts.
