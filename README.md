@@ -131,7 +131,18 @@ if pool.source_on(tie) is some(source) {
 The frames hold their crosspoints when your software restarts, but the pool stores nothing, so a new one takes every tie for free and in service. Describe the plant, record each live route, set the on-air and out-of-service marks again, and only then take requests. One that comes sooner could switch a tie that feeds the air, or hand out a bad one.
 
 ```stet
-import plant/tielines { Pool }
+import plant/tielines { DestinationId, Pool, SourceId, TieId }
+
+data LiveRoute { source: SourceId, destination: DestinationId, ties: List<TieId> }
+
+fn take_up(edit pool: Pool, routes: [LiveRoute]) {
+  for route in routes {
+    pool.record(route.source, route.destination, route.ties) catch refusal {
+      name = pool.destinations.get(route.destination)?.name else "an unknown destination"
+      Console.print("An engineer has to deal with the route to {name}: {refusal}")
+    }
+  }
+}
 
 fn main() {
   // Describe the plant, in the same order as before.
@@ -148,12 +159,14 @@ fn main() {
   monitor_1 = pool.add_destination("MON 1", control)
   monitor_2 = pool.add_destination("MON 2", control)
 
-  // Record what the frames are doing, and the marks, in any order. There's nothing to switch.
-  pool.record(news, monitor_1, [tie_2])
-  pool.record(camera, program, [tie_1])
-  pool.record(bars, monitor_2, [])
+  // Set the marks, and record what the frames are doing, in any order. There's nothing to switch.
   pool.set_on_air(program, true)
   pool.set_in_service(tie_3, false)
+  take_up(edit pool, [
+    LiveRoute { source: news, destination: monitor_1, ties: [tie_2] },
+    LiveRoute { source: camera, destination: program, ties: [tie_1] },
+    LiveRoute { source: bars, destination: monitor_2, ties: [] },
+  ])
 
   // Now take requests. This one shares TIE 2, and leaves PROGRAM's tie alone.
   if pool.route(news, monitor_2) is [:reused(tie)] {
