@@ -1,6 +1,10 @@
 // README.md's steps, which callers copy. The plant is that of hub.tests.
+import idmap { Id }
+import random
 import system { FakeStdout }
+import tielines { Destination, Pool, Seizure, Tie }
 import ../demo/steps { LiveRoute, take_up }
+import ./frames { Crosspoints, Input }
 import ./hub { Plant }
 
 with Console = FakeStdout.new()
@@ -26,4 +30,104 @@ test "after a restart, a live route of three ties keeps them" {
   expect Console.out.utf8_lossy().starts_with("An engineer has to deal with the route to TX: ")
   expect pool.route(news, rec) == [:fresh(up_2)]
   expect pool.ties.ids().filter(tie => not pool.is_in_service(tie)) == [up_1, down_1, out]
+}
+
+test "after a restart, an unknown id doesn't keep the steps from the other ties and routes" {
+  var Plant { pool, up_1, up_2, down_1, cam_4, news, rec, .. } = Plant.new()
+  (nowhere, unknown) = (Id.from_number<Destination>(999), Id.from_number<Tie>(999))
+  take_up(edit pool, [
+    LiveRoute { source: cam_4, destination: nowhere, ties: [up_1, unknown, down_1] },
+    LiveRoute { source: news, destination: rec, ties: [up_2] },
+  ])
+
+  expect pool.ties.ids().filter(tie => not pool.is_in_service(tie)) == [up_1, down_1]
+  expect pool.ties_feeding(rec) == [up_2]
+}
+
+fn pick<T: Copy>(edit rng: random.Rng, items: [T]) -> T {
+  copy rng.choice(items) else panic("there's nothing to pick")
+}
+
+// Four frames with a few dozen ties at random, and no routes. Half the destinations are on air.
+fn mesh(edit rng: random.Rng) -> Pool {
+  var pool = Pool.new()
+  frames = List.filled_by(4, _ => pool.add_frame(""))
+  for frame in frames {
+    for _ in 0..2 { _ = pool.add_source("", frame) }
+    for _ in 0..4 {
+      destination = pool.add_destination("OUT {pool.destinations.size()}", frame)
+      pool.set_on_air(destination, rng.below(2) == 0)
+    }
+
+    for _ in 0..2 + rng.below(8) {
+      _ = pool.add_tie("", frame, pick(edit rng, frames.filter(other => other != frame)))
+    }
+  }
+
+  pool
+}
+
+// Connects each tie and destination to any input of its frame, so a route may be of any length.
+fn patched_at_random(edit rng: random.Rng, pool: Pool) -> Crosspoints {
+  var frames = Crosspoints {}
+  for frame in pool.frames.ids() {
+    sources = pool.sources.ids().filter(source => pool.sources.at(source).frame == frame)
+    ties_in = pool.ties.ids().filter(tie => pool.ties.at(tie).to == frame)
+    inputs = sources.map(source => Input.source(source)) + ties_in.map(tie => Input.tie(tie))
+    for tie in pool.ties.ids().filter(tie => pool.ties.at(tie).from == frame) {
+      frames.into_ties[tie] = pick(edit rng, inputs)
+    }
+
+    for each in pool.destinations.ids().filter(each => pool.destinations.at(each).frame == frame) {
+      frames.into_destinations[each] = pick(edit rng, inputs)
+    }
+  }
+
+  frames
+}
+
+fn live_routes(pool: Pool, frames: Crosspoints) -> List<LiveRoute> {
+  pool.destinations.ids().filter_map(destination => {
+    (source, ties) = try frames.trace(destination)
+    LiveRoute { source, destination, ties }
+  })
+}
+
+test "however the frames were patched, no request after a restart changes a picture unasked" (
+  seed: u64,
+) {
+  var rng = random.new(seed), pool = mesh(edit rng), frames = patched_at_random(edit rng, pool)
+  var found = live_routes(pool, frames)
+  rng.shuffle(edit found)
+  take_up(edit pool, found)
+
+  // Every route that's on a way was accepted.
+  for LiveRoute { source, destination, ties } in found {
+    is_local = pool.sources.at(source).frame == pool.destinations.at(destination).frame
+    is_way = ties.size <= if is_local { 0 } else { 2 }
+    expect (pool.source_at(destination) == source and pool.ties_feeding(destination) == ties)
+      == is_way
+  }
+
+  for _ in 0..40 {
+    before = live_routes(pool, frames)
+    source = pick(edit rng, pool.sources.ids())
+    asking = pick(edit rng, pool.destinations.ids())
+    Seizure { route, lost } = (if rng.below(4) == 0 {
+      pool.seize(source, asking)
+    } else {
+      Seizure { route: pool.route(source, asking), lost: [] }
+    }) catch _ {
+      continue
+    }
+
+    for dark in lost { frames.switch_away(dark) }
+    frames.switch(source, asking, route)
+    expect frames.trace(asking) == (source, pool.ties_feeding(asking))
+    for other in before.filter(
+      each => each.destination != asking and not lost.has(each.destination)
+    ) {
+      expect frames.trace(other.destination) == (other.source, other.ties)
+    }
+  }
 }
