@@ -50,5 +50,5 @@ None.
 - Recording the very route that a destination already has succeeds, and changes nothing.
 - Any other record is refused for the first of these that's true: the source is unknown, the destination is unknown, the ties are unsuitable, the destination has another route, either tie carries another source, or another first tie feeds its second tie. The last three each have their own words.
 - A record's ties are unsuitable unless they form a way, or there are none and the route is within one frame. So an unknown tie is unsuitable, and so are three ties, or two that leave a frame and come back to it.
-- A refused record doesn't hold its ties back. They may go to another source, so the caller deals with the refusal before it takes requests.
+- A refused record doesn't hold its ties back. So the steps for a restart take each of them out of service, until an engineer has dealt with that route. They report the refusal, skip an unknown tie, and go on to the other routes.
 - Names are only labels, and may be empty or repeated. Equipment can't be removed.

@@ -128,7 +128,7 @@ if pool.source_on(tie) is some(source) {
 ```
 
 ## After a restart
-The frames hold their crosspoints when your software restarts, but the pool stores nothing, so a new one takes every tie for free and in service. Describe the plant, record each live route, set the on-air and out-of-service marks again, and only then take requests. One that comes sooner could switch a tie that feeds the air, or hand out a bad one.
+The frames hold their crosspoints when your software restarts, but the pool stores nothing, so a new one takes every tie for free and in service. Describe the plant, set the on-air and out-of-service marks again, record each live route, take each tie of a refused record out of service, and only then take requests. One that comes sooner could switch a tie that feeds the air, or hand out a bad one.
 
 ```stet
 import plant/tielines { DestinationId, Pool, SourceId, TieId }
@@ -140,6 +140,11 @@ fn take_up(edit pool: Pool, routes: [LiveRoute]) {
     pool.record(route.source, route.destination, route.ties) catch refusal {
       name = pool.destinations.get(route.destination)?.name else "an unknown destination"
       Console.print("An engineer has to deal with the route to {name}: {refusal}")
+
+      // The pool doesn't know that these ties are live, so keep every request off them.
+      for tie in route.ties {
+        if pool.ties.has(tie) { pool.set_in_service(tie, false) }
+      }
     }
   }
 }
@@ -159,7 +164,7 @@ fn main() {
   monitor_1 = pool.add_destination("MON 1", control)
   monitor_2 = pool.add_destination("MON 2", control)
 
-  // Set the marks, and record what the frames are doing, in any order. There's nothing to switch.
+  // Set the marks, and record what the frames are doing. There's nothing to switch.
   pool.set_on_air(program, true)
   pool.set_in_service(tie_3, false)
   take_up(edit pool, [
@@ -185,7 +190,11 @@ fn main() {
 | `:tie_has_another_source` | Either tie carries another source. |
 | `:source_has_another_tie` | The second tie carries this source, but another first tie feeds it. |
 
-The pool doesn't know of a route that it refused, and may give that route's ties to another source. So deal with each refusal before you take other requests.
+Routes that the frames really hold, each on a way, are all accepted, in any order, even if they put one source on several ties. A route of three ties, patched by hand, is refused as unsuitable.
+
+The pool doesn't know of a route that it refused, and would give its ties to another source. That's why `take_up` takes each of them out of service. **Leave them out until an engineer has dealt with that route,** even if a saved mark says that one is in service, or the pool says that it's free. Don't just `route` the destination instead: that may fail, and it doesn't tell you what the old route's ties still feed.
+
+A destination that's connected to a tie with no source has no route to record. Switch it away before you take requests, or it'll show whatever that tie carries next.
 
 ## The override
 `seize` does what `route` would, but where that finds no free tie, it takes ties that are in use. Switching one blacks out all the other destinations that it feeds, near or far. It picks the way that blacks out the fewest on-air destinations, then the fewest in all, and then goes by a request's order. It passes over a tie that's out of service, even if the ways that are left black out the air. It returns the route, and the destinations that lost their picture. Any tie that then feeds nobody is free.

@@ -93,13 +93,14 @@ fn live_routes(pool: Pool, frames: Crosspoints) -> List<LiveRoute> {
   })
 }
 
-test "however the frames were patched, no request after a restart changes a picture unasked" (
-  seed: u64,
-) {
+fn expect_safe_restart(seed: u64) {
   var rng = random.new(seed), pool = mesh(edit rng), frames = patched_at_random(edit rng, pool)
   var found = live_routes(pool, frames)
   rng.shuffle(edit found)
   take_up(edit pool, found)
+  for destination in pool.destinations.ids() {
+    if frames.trace(destination) is none { frames.switch_away(destination) }
+  }
 
   // Every route that's on a way was accepted.
   for LiveRoute { source, destination, ties } in found {
@@ -130,4 +131,12 @@ test "however the frames were patched, no request after a restart changes a pict
       expect frames.trace(other.destination) == (other.source, other.ties)
     }
   }
+}
+
+test "however the frames were patched, no later request changes a picture unasked" (seed: u64) {
+  expect_safe_restart(seed)
+}
+
+test "a destination that was left on a loop of ties shows nothing that they carry later" {
+  expect_safe_restart(513)
 }
