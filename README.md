@@ -117,8 +117,9 @@ Marking switches nothing, and putting a tie back moves no route. The tie's route
 A bad tie doesn't keep its source off any other, so a new request for that source gets a spare one. To move the routes that are already on it, release all of its destinations, and then route them again:
 
 ```stet
-pool.set_in_service(tie, false)
-if pool.source_on(tie) is some(source) {
+fn move_off(edit pool: Pool, tie: TieId) {
+  pool.set_in_service(tie, false)
+  source = pool.source_on(tie) else return
   moving = copy pool.destinations_fed_by(tie)
   for destination in moving { pool.release(destination) }
 

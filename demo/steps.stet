@@ -2,6 +2,31 @@
 // has each of them word for word.
 import tielines { DestinationId, Pool, SourceId, TieId }
 
+pub fn request(edit pool: Pool, source: SourceId, destination: DestinationId) {
+  var input = pool.sources.at(source).name
+  for leg in pool.route(source, destination) {
+    tie = pool.ties.at(leg.tie())
+    if leg is :fresh(_) {
+      Console.print("In {pool.frames.at(tie.from).name}, connect {input} to {tie.name}")
+    }
+
+    input = tie.name
+  }
+
+  output = pool.destinations.at(destination)
+  Console.print("In {pool.frames.at(output.frame).name}, connect {input} to {output.name}")
+}
+
+pub fn move_off(edit pool: Pool, tie: TieId) {
+  pool.set_in_service(tie, false)
+  source = pool.source_on(tie) else return
+  moving = copy pool.destinations_fed_by(tie)
+  for destination in moving { pool.release(destination) }
+
+  // `request` is the function above. Without a spare way, it fails and leaves them dark.
+  for destination in moving { request(edit pool, source, destination) }
+}
+
 pub data LiveRoute { source: SourceId, destination: DestinationId, ties: List<TieId> }
 
 pub fn take_up(edit pool: Pool, routes: [LiveRoute]) {

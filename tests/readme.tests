@@ -3,7 +3,7 @@ import idmap { Id }
 import random
 import system { FakeStdout }
 import tielines { Destination, Pool, Seizure, Tie }
-import ../demo/steps { LiveRoute, take_up }
+import ../demo/steps { LiveRoute, move_off, take_up }
 import ./frames { Crosspoints, Input }
 import ./hub { Plant }
 
@@ -42,6 +42,41 @@ test "after a restart, an unknown id doesn't keep the steps from the other ties 
 
   expect pool.ties.ids().filter(tie => not pool.is_in_service(tie)) == [up_1, down_1]
   expect pool.ties_feeding(rec) == [up_2]
+}
+
+test "off a bad cable, the air gets its spare way though another destination has none" {
+  var Plant { pool, studio, hub, control, up_1, cam_4, news, rec, program, .. } = Plant.new()
+  for destination in [rec, program] { _ = pool.route(cam_4, destination) }
+  direct = pool.add_tie("DIRECT", from: studio, to: control)
+  _ = pool.route(news, pool.add_destination("REC 2", hub))
+
+  expect move_off(edit pool, up_1) succeeds
+  expect pool.source_at(program) == cam_4 and pool.ties_feeding(program) == [direct]
+  expect pool.source_at(rec) is none
+  expect left_dark() == ["REC"]
+}
+
+// Returns the names of the destinations that the steps have reported as dark.
+fn left_dark() -> List<Text> {
+  Console.out.utf8_lossy().lines().filter_map(line => {
+    (name, reason) = line.cut_text(" is left dark: ")
+    reason.map(_ => copy name)
+  })
+}
+
+test "off a bad second tie, the air gets a whole new way if its first tie is bad too" {
+  var Plant { pool, up_1, up_2, down_1, down_2, cam_4, rec, program, .. } = Plant.new()
+  for destination in [rec, program] { _ = pool.route(cam_4, destination) }
+  pool.set_in_service(up_1, false)
+
+  move_off(edit pool, down_1)
+  expect pool.ties_feeding(program) == [up_2, down_2] and pool.ties_feeding(rec) == [up_1]
+  expect Console.out.utf8_lossy().ends_with("""
+    In Studio, connect CAM 4 to UP 2
+    In Hub, connect UP 2 to DOWN 2
+    In Control, connect DOWN 2 to PROGRAM
+
+    """)
 }
 
 fn pick<T: Copy>(edit rng: random.Rng, items: [T]) -> T {
