@@ -2,7 +2,7 @@
 import idmap { Id }
 import random
 import system { FakeStdout }
-import tielines { Destination, Pool, Seizure, Tie }
+import tielines { Destination, DestinationId, Pool, Seizure, Tie, TieId }
 import ../demo/steps { LiveRoute, move_off, take_up }
 import ./frames { Crosspoints, Input }
 import ./hub { Plant }
@@ -174,4 +174,54 @@ test "however the frames were patched, no later request changes a picture unaske
 
 test "a destination that was left on a loop of ties shows nothing that they carry later" {
   expect_safe_restart(513)
+}
+
+test "off any bad cable, only those with no spare way are left dark, and each is reported" (
+  seed: u64,
+) {
+  // With few sources, a tie feeds several frames.
+  var rng = random.new(seed), pool = mesh(edit rng)
+  sources = List.filled_by(3, _ => pick(edit rng, pool.sources.ids()))
+  for destination in pool.destinations.ids() {
+    _ = pool.route(pick(edit rng, sources), destination) catch _ { continue }
+  }
+
+  for tie in pool.ties.ids() { pool.set_in_service(tie, rng.below(4) > 0) }
+  bad = pick(edit rng, pool.ties.ids())
+  before = copy pool
+  expect move_off(edit pool, bad) succeeds
+  expect pool.is_free(bad) and not pool.is_in_service(bad)
+
+  var dark = List<Text>()
+  for destination in pool.destinations.ids() {
+    name = pool.destinations.at(destination).name
+    if not before.ties_feeding(destination).has(bad) {
+      expect pool.source_at(destination) == before.source_at(destination)
+      expect pool.ties_feeding(destination) == before.ties_feeding(destination)
+      continue
+    }
+
+    // Otherwise it could show whatever its old ties carry next.
+    expect Console.out.utf8_lossy().contains("Switch {name} away\n")
+
+    if has_spare_way(before, bad, destination) {
+      expect pool.source_at(destination) == before.source_at(destination)
+      expect pool.ties_feeding(destination).all(tie => pool.is_in_service(tie))
+    } else {
+      expect pool.source_at(destination) is none
+      dark.push(name)
+    }
+  }
+
+  expect left_dark().sorted() == dark.sorted()
+}
+
+// True if the destination could get its source again, were it the first to ask.
+fn has_spare_way(before: Pool, bad: TieId, destination: DestinationId) -> Bool {
+  source = before.source_at(destination) else return false
+  var pool = copy before
+  pool.set_in_service(bad, false)
+  for fed in before.destinations_fed_by(bad) { pool.release(fed) }
+  _ = pool.route(source, destination) catch _ { return false }
+  true
 }
