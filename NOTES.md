@@ -39,6 +39,7 @@ None.
 - A destination keeps its on-air mark when it's released or loses its picture, and may be marked while it has none.
 - A new tie is in service, and repeating a mark changes nothing. Marking an unknown tie is refused as an unknown tie, and such a tie isn't in service.
 - A tie that's out of service keeps its routes until they're released, replaced or lost. It's then free, and still out of service.
+- The steps for a bad cable release all of the tie's destinations, and then route each again. Only those with no spare way are left dark, on air or not, and each of those is reported.
 - The override does what an ordinary request would, if that works. Otherwise, of the ways that it doesn't pass over, it takes the one that blacks out the fewest on-air destinations, then the fewest in all, and then goes by an ordinary request's order.
 - The destination that asks for an override is never reported or counted as lost, even if it was on a seized tie.
 - A lost destination stays dark until it's routed again, even after a tie comes free.

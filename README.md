@@ -114,17 +114,24 @@ Marking switches nothing, and putting a tie back moves no route. The tie's route
 
 `route` and `seize` pass over the tie, and take the best of the other ways, or fail with `:no_free_tie`. They neither switch it nor share it with another destination.
 
-A bad tie doesn't keep its source off any other, so a new request for that source gets a spare one. To move the routes that are already on it, release all of its destinations, and then route them again:
+A bad tie doesn't keep its source off any other, so a new request for that source gets a spare one. To move the routes that are already on it, release all of its destinations, and then route each again with `request`, above. One with no spare way is left dark, even on air, and is reported.
 
 ```stet
 fn move_off(edit pool: Pool, tie: TieId) {
   pool.set_in_service(tie, false)
   source = pool.source_on(tie) else return
   moving = copy pool.destinations_fed_by(tie)
-  for destination in moving { pool.release(destination) }
+  for destination in moving {
+    pool.release(destination)
+    Console.print("Switch {pool.destinations.at(destination).name} away")
+  }
 
-  // `request` is the function above. Without a spare way, it fails and leaves them dark.
-  for destination in moving { request(edit pool, source, destination) }
+  // One refusal mustn't stop the rest, since another destination may have a spare way.
+  for destination in moving {
+    request(edit pool, source, destination) catch refusal {
+      Console.print("{pool.destinations.at(destination).name} is left dark: {refusal}")
+    }
+  }
 }
 ```
 

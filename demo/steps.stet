@@ -21,10 +21,17 @@ pub fn move_off(edit pool: Pool, tie: TieId) {
   pool.set_in_service(tie, false)
   source = pool.source_on(tie) else return
   moving = copy pool.destinations_fed_by(tie)
-  for destination in moving { pool.release(destination) }
+  for destination in moving {
+    pool.release(destination)
+    Console.print("Switch {pool.destinations.at(destination).name} away")
+  }
 
-  // `request` is the function above. Without a spare way, it fails and leaves them dark.
-  for destination in moving { request(edit pool, source, destination) }
+  // One refusal mustn't stop the rest, since another destination may have a spare way.
+  for destination in moving {
+    request(edit pool, source, destination) catch refusal {
+      Console.print("{pool.destinations.at(destination).name} is left dark: {refusal}")
+    }
+  }
 }
 
 pub data LiveRoute { source: SourceId, destination: DestinationId, ties: List<TieId> }
