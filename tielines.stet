@@ -939,28 +939,29 @@ fn Pool.blacked_out_by(
   }
 
   first = way.get(0) else return []
-  lost: List<DestinationId> = if @needs_switching(first, way, source) {
-    @others_fed_by(first, destination)
-  } else {
-    []
-  }
-
+  lost = @displaced_from(first, way, source, destination)
   second = way.get(1) else return lost
-
-  // Those that the first tie feeds too are either lost already, or share the whole way.
-  lost + @others_fed_by(second, destination).filter(fed => not @is_fed_by(first, fed))
+  lost + @displaced_from(second, way, source, destination).filter(fed => not @is_fed_by(first, fed))
 }
 
 fn Pool.is_fed_by(self, tie: TieId, destination: DestinationId) -> Bool {
   @first_ties.owner_of(destination) == tie or @second_ties.owner_of(destination) == tie
 }
 
-fn Pool.others_fed_by(self, tie: TieId, destination: DestinationId) -> List<DestinationId> {
-  claim result.all_distinct(other => other)
+fn Pool.displaced_from(
+  self,
+  tie: TieId,
+  way: [TieId],
+  source: SourceId,
+  destination: DestinationId,
+) -> List<DestinationId> {
+  claim result.all_distinct(lost => lost)
   claim every other: DestinationId {
-    result.has(other) == (other != destination and @feeds(tie, other))
+    result.has(other)
+      == (other != destination and @feeds(tie, other) and not @is_set_for(tie, source, way.first()))
   }
 
+  if not @needs_switching(tie, way, source) { return [] }
   @destinations_fed_by(tie).filter(fed => fed != destination)
 }
 

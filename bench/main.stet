@@ -63,7 +63,30 @@ fn main() -> u8 {
     panic("a tie that's out of service was taken")
   })
 
-  if [direct, round_about, refused, out_of_service].all(each => each < 1ms) { 0 } else { 1 }
+  ordinary = [direct, round_about, refused, out_of_service, time_sharing()]
+  if ordinary.all(each => each < 1ms) { 0 } else { 1 }
+}
+
+// Sharing a way blacks nobody out, so it mustn't go through the destinations that are on it.
+fn time_sharing() -> Duration {
+  var pool = Pool.new()
+  (studio, hub, control) =
+    (pool.add_frame("Studio"), pool.add_frame("Hub"), pool.add_frame("Control"))
+  camera = pool.add_source("CAM", studio)
+  ways = List.filled_by(ties_each_way, _ => {
+    [pool.add_tie("UP", studio, hub), pool.add_tie("DOWN", hub, control)]
+  })
+
+  for way in ways {
+    for _ in 0..30_000 {
+      pool.record(camera, pool.add_destination("MON", control), way)
+    }
+  }
+
+  monitors = List.filled_by(rounds, _ => pool.add_destination("MON", control))
+  timed("shared, on every tie of a hub", n => {
+    _ = pool.route(camera, monitors[n]) catch _ { panic("refused") }
+  })
 }
 
 // Gives each of the ties a source and destinations of its own.
