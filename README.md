@@ -51,7 +51,7 @@ demo/main.stet plays a longer shift, with an emergency in it.
 
 Carry out each call's switching before you make the next call. That includes `release`: switch the destination away, or it'll show whatever its old tie carries next.
 
-With 16 frames, and 32 ties from each to each, a request takes about 5 µs, and a refusal about 50 µs when every tie is busy, or 70 µs if they're all out of service too. With every tie busy, an override takes about 3 ms, with four destinations on each tie. It compares every way, so its time and memory grow with the ties into a third frame times the ties out of it: 256 of each take about 12 ms, and 2,560 of each take 0.75 s and 400 MB.
+With 16 frames, and 32 ties from each to each, a request takes about 5 µs, and a refusal about 50 µs when every tie is busy or out of service. With every tie busy, an override takes about 3 ms, with four destinations on each tie. It compares every way, so its time and memory grow with the ties into a third frame times the ties out of it: 256 of each take about 12 ms, and 2,560 of each take 0.75 s and 400 MB.
 
 ## Through a hub
 A *way* from one frame to another is one tie, or two end to end through any third frame, and never three. A route lists its ties from the source, and each fresh one has to be switched in the frame that it leaves.
@@ -200,7 +200,7 @@ fn main() {
 
 Routes that the frames really hold, each on a way, are all accepted, in any order, even if they put one source on several ties. A route of three ties, patched by hand, is refused as unsuitable.
 
-The pool doesn't know of a route that it refused, and would give its ties to another source. That's why `take_up` takes each of them out of service. **Leave them out until an engineer has dealt with that route,** even if a saved mark says that one is in service, or the pool says that it's free. Don't just `route` the destination instead: that may fail, and it doesn't tell you what the old route's ties still feed.
+The pool doesn't know of a route that it refused, and would give its ties to another source. That's why `take_up` takes each of them out of service. **Leave them out until an engineer has dealt with that route,** even if a saved mark says that one is in service, or the pool says that it's free. Routing its destination is no substitute, since that may fail, or switch a tie of another refused route.
 
 A destination that's connected to a tie with no source has no route to record. Switch it away before you take requests, or it'll show whatever that tie carries next.
 
@@ -231,29 +231,27 @@ These hold for a plant of any size, and any order of calls. A *request* is a cal
 **Ties and pictures**
 - A tie carries at most one source, and it's free exactly when it feeds no destination.
 - Every picture comes from the destination's own frame, or by an unbroken way of one or two ties from the source's frame, each of which carries that source.
-- No source takes two ties between the same two frames.
-- No method but `seize` reassigns a tie that feeds an on-air destination, or changes the picture of a destination that it doesn't name.
+- A second tie is fed by one first tie.
+- No method but `seize` switches a tie that feeds an on-air destination, to another source or another first tie, or changes the picture of a destination that it doesn't name.
 - Only `set_on_air` changes a destination's mark, and only `set_in_service` a tie's.
 
 **Every request**
-- If it succeeds, the destination shows the source. The route lists the destination's ties in order. Each is reused exactly if it already carried the source, and a reused one never follows a fresh one.
-- It gets no fresh tie while one already carries its source to the destination's frame, or between the same two frames as that tie.
+- If it succeeds, the destination shows the source. The route lists the destination's ties in order. Each is reused exactly if it already carried the source, by this route's first tie, and a reused one never follows a fresh one.
+- It gets no fresh tie while it could share a whole way that's in service, or beside a first tie in service that carries its source.
 - It doesn't switch a tie that's in use while one between the same two frames is free and in service.
 - It never switches a tie that's out of service, or puts another destination on it.
 
 **Which way a request takes**
-
-A request chooses only among *usable* ways. As a rule, those are the ways whose ties are all in service. But while its source is still on a tie that's out of service, a way isn't usable if it would put the source on two ties between the same two frames. If the source also reaches the destination's frame already, no way that needs a fresh tie is usable. **So a request for such a source may fail with `:no_free_tie`, or the override may black out the air, though a whole way is free and in service.**
-
-- `route` succeeds exactly when the source is in the destination's frame, the destination already shows it, or there's a usable way of ties that `route` may take. It may take a tie that carries the source, a free one, or one that feeds only this destination while it's off air.
+- `route` succeeds exactly when the source is in the destination's frame, the destination already shows it, or there's a way in service of ties that `route` may take. It may take a tie that carries the source by that way's first tie, a free one, or one that feeds only this destination while it's off air.
+- So while any way is all free and in service, `route` succeeds and `seize` blacks nobody out, whatever other ties carry.
 - A destination that already shows the source stays on its ties. Otherwise `route` takes the best of those ways, by steps 1 to 3 in "Through a hub".
-- With no tie named, `seize` succeeds exactly when `route` would, or there's any usable way. With ties named, each has to be in service and on a way, and only ways made of those ties and what `route` may take count.
-- If `route` would have worked, `seize` blacks nobody out, and chooses by the same three steps. Otherwise, of the usable ways that count, it takes the one that blacks out the fewest on-air destinations, then the fewest in all, and then goes by those steps.
+- With no tie named, `seize` succeeds exactly when `route` would, or any way is all in service. With ties named, each has to be in service and on a way, and only ways made of those ties and what `route` may take count.
+- If `route` would have worked, `seize` blacks nobody out, and chooses by the same three steps. Otherwise, of the ways in service that count, it takes the one that blacks out the fewest on-air destinations, then the fewest in all, and then goes by those steps.
 - `seize` returns every destination that lost its picture, once, and no other. Each was on a tie that it switched, and it leaves the rest alone.
 
 **The other calls**
 - `record` is refused exactly as the table in "After a restart" says, in that order. Otherwise the destination then shows the source by the ties that were named. It never changes a picture that the pool already has, or the source on a tie in use, and recording a route again changes nothing.
-- One pool's routes can all be recorded, in any order, in a new pool that has the same equipment and ids.
+- Any routes that the frames could really hold together, each on a way, can all be recorded in a new pool, in any order. So can one pool's routes, in a new pool that has the same equipment and ids.
 - `set_in_service` succeeds exactly when the tie is known, and changes only that tie's mark. Repeating it changes nothing. An unknown tie isn't in service.
 - `ties_for` lists exactly the ties that are on a way, each once.
 - Equipment is accepted exactly when its frames are known, and for a tie, different. It gets a new id and is recorded as it was described, and no later call removes, renames or moves it. A new tie is free and in service, and a new destination is dark and off air.
@@ -261,17 +259,18 @@ A request chooses only among *usable* ways. As a rule, those are the ways whose 
 - Every call into the package ends, and none panics.
 
 **Where the proofs stop**
-- They cover only the pool's own records. They don't show that your software switches what it's told to, that the marks match what's really on air, or that an id came from this pool. A live route that wasn't recorded, or whose record was refused, has no protection.
+- They cover only the pool's own records. They don't show that your software switches what it's told to, that the marks match what's really on air, or that an id came from this pool. A live route that wasn't recorded has no protection, and one whose record was refused has only the marks that you put on its ties.
 - A method that's added to Pool later is held to the rules under "Ties and pictures". That its refusals are true, and change nothing, would need a proof of its own.
 - They cover Pool's methods, and not plain functions. One that calls the pool's own `connect` or `disconnect` doesn't compile, but that none edits a pool some other way is only tested.
 - They assume that memory doesn't run out, and that Stet's `idmap` keeps its own claims.
 
 ## What's only tested
 - That among equally good ways the one with the earliest added ties is taken, the order of `ties_for`, and which reason a call other than `record` gives when several are true. These are compared with a plain model, in a small plant, in random ones that grow while routes are live, and in random meshes of frames, both with every tie in service and with ties going out and coming back (tests/model.tests).
-- That switching the frames as each answer says gives every destination the picture that the pool has for it (tests/model.tests).
+- That switching the frames as each answer says gives every destination the picture that the pool has for it, by the very ties that it names (tests/model.tests).
+- The steps for a bad cable and for a restart, as they're printed above, in random plants and on frames that are patched at random (tests/readme.tests).
 - That a restarted pool answers every later call as the old one would, apart from the order of a tie's destinations or the lost ones. Random plants are restarted as they run, with their routes and marks shuffled (tests/model.tests).
 - That no public function edits or returns a pool, except `Pool.new` and Pool's methods on `edit self` (test/only_methods.sh).
-- That an ordinary request averages under a millisecond in the plant of 16 frames, even when every tie is busy or out of service (test/speed.sh).
+- That an ordinary request averages under a millisecond in the plant of 16 frames, even when every tie is busy or out of service, and when it shares a way with 30,000 others (test/speed.sh).
 - The words of each refusal (tielines.tests).
 - That a program which says `must not panic` and `must terminate` can call every function, and be released (test/no_panic.sh). Such a program should look equipment up by `get`, and not by `at` as the examples do.
 - That a program which bans the override, or keeps it to one module, can't call it elsewhere (test/ban.sh).

@@ -340,7 +340,8 @@ pub fn Pool.set_in_service(edit self, tie: TieId, is_in_service: Bool) fails Ref
 
 // Routes the source to the destination, in place of whatever it showed. It may use a tie in service
 // that carries the source, is free, or is the destination's own while off air, and it takes the way
-// that switches the fewest. If it fails, the destination keeps its picture.
+// that switches the fewest. It shares a second tie only along with the first tie that feeds it. If
+// it fails, the destination keeps its picture.
 pub fn Pool.route(edit self, source: SourceId, destination: DestinationId) -> Route fails Refusal {
   claim succeeds == (old self).can_route(source, destination)
   claim if fails { identical(self, old self) }
