@@ -1,6 +1,6 @@
 // Routes that pass through a third frame.
 import idmap { Id }
-import tielines { DestinationId, FrameId, Pool, Seizure, SourceId, Tie, TieId }
+import tielines { Destination, DestinationId, FrameId, Pool, Seizure, Source, SourceId, Tie, TieId }
 
 // UP 1 and UP 2 run from Studio to Hub, and DOWN 1 and DOWN 2 from Hub to Control. Every source but
 // BARS is in Studio, and every destination but REC is in Control. Those two are in Hub, and PROGRAM
@@ -249,4 +249,73 @@ test "the override takes an earlier tie that it blacks out anyway, sooner than i
   expect pool.route(bars, mon_2) == [:fresh(down_2)]
   expect pool.seize(clock, mon_2)
     == Seizure { route: [:fresh(up_1), :fresh(down_1)], lost: [mon_1] }
+}
+
+test "the override counts a destination on both ties once, and so spares a direct tie with two" {
+  var Plant { pool, studio, control, up_2, down_2, cam_4, news, clock, program, mon_1, mon_2, .. } =
+    Plant.new()
+  _ = pool.add_tie("DIRECT", from: studio, to: control)
+  vtr = pool.add_source("VTR", studio)
+  mon_3 = pool.add_destination("MON 3", control)
+  mon_4 = pool.add_destination("MON 4", control)
+  for destination in [mon_2, mon_3] { _ = pool.route(news, destination) }
+  _ = pool.route(cam_4, program)
+  _ = pool.route(clock, mon_1)
+
+  expect pool.seize(vtr, mon_4) == Seizure { route: [:fresh(up_2), :fresh(down_2)], lost: [mon_1] }
+}
+
+test "a lost destination stays dark and keeps its mark, until it's routed again" {
+  var Plant { pool, up_1, up_2, down_1, down_2, cam_4, news, clock, rec, program, mon_1, .. } =
+    Plant.busy()
+  expect pool.seize(clock, rec, up_1).lost == [program]
+  pool.release(rec)
+  expect pool.is_free(up_1) and pool.is_free(down_1)
+  expect pool.source_at(program) is none and pool.is_on_air(program)
+
+  expect pool.release(program) succeeds
+  expect pool.source_at(program) is none and pool.is_on_air(program)
+  expect pool.source_at(mon_1) == news and pool.ties_feeding(mon_1) == [up_2, down_2]
+  expect pool.route(cam_4, program) == [:fresh(up_1), :fresh(down_1)]
+}
+
+test "an on-air destination changes source only by spare ties, and frees its old ones" {
+  var Plant { pool, up_1, up_2, down_1, down_2, cam_4, news, clock, bars, program, mon_1, .. } =
+    Plant.new()
+  _ = pool.route(cam_4, program)
+  expect pool.route(news, program) == [:fresh(up_2), :fresh(down_2)]
+  expect pool.route(clock, mon_1) == [:fresh(up_1), :fresh(down_1)]
+
+  for source in [cam_4, bars] { expect pool.route(source, program) fails :no_free_tie }
+  expect pool.source_at(program) == news
+}
+
+test "the override reports an unknown source, then destination, then an unsuitable tie" {
+  var Plant { pool, up_1, cam_4, bars, rec, .. } = Plant.new()
+  (nowhere, unknown) = (Id.from_number<Destination>(999), Id.from_number<Tie>(999))
+  expect pool.seize(Id.from_number<Source>(999), nowhere, unknown) fails :unknown_source
+  expect pool.seize(cam_4, nowhere, unknown) fails :unknown_destination
+  expect pool.seize(bars, rec, up_1) fails :unsuitable_tie
+
+  tx = pool.add_destination("TX", pool.add_frame("Truck"))
+  pool.set_on_air(tx, true)
+  expect pool.seize(cam_4, tx, up_1) fails :unsuitable_tie
+  expect pool.seize(cam_4, tx) fails :frames_not_joined
+}
+
+test "the ties for a route are those on a whole way, in the order they were added" {
+  var Plant { pool, studio, control, up_1, up_2, down_1, down_2, cam_4, bars, rec, program, .. } =
+    Plant.new()
+  expect pool.ties_for(bars, rec) == []
+
+  truck = pool.add_frame("Truck")
+  tx = pool.add_destination("TX", truck)
+  pool.set_on_air(tx, true)
+  expect pool.ties_for(cam_4, tx) == []
+
+  into_truck = pool.add_tie("IN", from: studio, to: truck)
+  expect pool.ties_for(cam_4, program) == [up_1, up_2, down_1, down_2]
+
+  back = pool.add_tie("BACK", from: truck, to: control)
+  expect pool.ties_for(cam_4, program) == [up_1, up_2, down_1, down_2, into_truck, back]
 }

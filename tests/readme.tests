@@ -2,7 +2,7 @@
 import idmap { Id }
 import random
 import system { FakeStdout }
-import tielines { Destination, DestinationId, Pool, Seizure, Tie, TieId }
+import tielines { Destination, DestinationId, Pool, Refusal, Seizure, Tie, TieId }
 import ../demo/steps { LiveRoute, move_off, take_up }
 import ./frames { Crosspoints, Input }
 import ./hub { Plant }
@@ -42,6 +42,62 @@ test "after a restart, an unknown id doesn't keep the steps from the other ties 
 
   expect pool.ties.ids().filter(tie => not pool.is_in_service(tie)) == [up_1, down_1]
   expect pool.ties_feeding(rec) == [up_2]
+}
+
+test "after a restart, a refused record's ties stay out of service when a route on them lets go" {
+  var Plant {
+    pool,
+    control,
+    up_1,
+    up_2,
+    down_1,
+    down_2,
+    cam_4,
+    news,
+    clock,
+    rec,
+    mon_1,
+    mon_2,
+    ..,
+  } = Plant.new()
+
+  truck = pool.add_frame("Truck")
+  tx = pool.add_destination("TX", truck)
+  out = pool.add_tie("OUT", from: control, to: truck)
+  pool.set_on_air(tx, true)
+
+  refused = LiveRoute { source: cam_4, destination: tx, ties: [up_1, down_1, out] }
+  accepted = LiveRoute { source: cam_4, destination: mon_1, ties: [up_1, down_1] }
+  take_up(edit pool, each([refused, accepted], [accepted, refused]))
+  expect Console.out.utf8_lossy()
+    == "An engineer has to deal with the route to TX: {Refusal.unsuitable_tie}\n"
+  expect pool.source_at(mon_1) == cam_4
+
+  pool.release(mon_1)
+  expect [up_1, down_1].all(tie => pool.is_free(tie) and not pool.is_in_service(tie))
+  expect pool.route(news, rec) == [:fresh(up_2)]
+  expect pool.seize(clock, mon_2) == Seizure { route: [:fresh(up_2), :fresh(down_2)], lost: [rec] }
+}
+
+test "off a bad cable, the air is left dark and reported if it has no spare way" {
+  var Plant { pool, up_1, up_2, down_1, down_2, program, mon_1, .. } = Plant.busy()
+  move_off(edit pool, down_1)
+  expect Console.out.utf8_lossy()
+    == "Switch PROGRAM away\nPROGRAM is left dark: {Refusal.no_free_tie}\n"
+  expect pool.source_at(program) is none
+  expect pool.ties_feeding(mon_1) == [up_2, down_2] and pool.is_free(up_1)
+
+  pool.set_in_service(down_1, true)
+  expect pool.source_at(program) is none
+}
+
+test "the steps for a bad cable only mark a free tie, and refuse an unknown one" {
+  var Plant { pool, up_1, .. } = Plant.new()
+  expect move_off(edit pool, up_1) succeeds
+  expect not pool.is_in_service(up_1)
+
+  expect move_off(edit pool, Id.from_number<Tie>(999)) fails :unknown_tie
+  expect Console.out.is_empty()
 }
 
 test "off a bad cable, the air gets its spare way though another destination has none" {
