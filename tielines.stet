@@ -9,7 +9,7 @@ must not panic
 must terminate
 must be proved
 
-part terms
+part links, terms, ways
 part proofs/ways
 
 import idmap { Groups, Id, IdMap }
@@ -305,6 +305,32 @@ pub fn Pool.is_in_service(self, tie: TieId) -> Bool {
   @ties.has(tie) and not @out_of_service.has(tie)
 }
 
+// Returns the ties that are on any way from the source to the destination, whether or not they're
+// in use or in service, in the order they were added.
+pub fn Pool.ties_for(self, source: SourceId, destination: DestinationId) -> List<TieId>
+    fails Refusal {
+  claim succeeds == (@sources.has(source) and @destinations.has(destination))
+  claim if fails refusal { @is_true_reason(refusal, source, destination, :ordinary) }
+  claim if succeeds {
+    result.all_distinct(tie => tie)
+      and every tie: TieId { result.has(tie) == @is_on_a_way(source, destination, tie) }
+  }
+
+  (from, to) = @frames_of(source, destination)
+  if from == to { return [] }
+
+  proof @ties_on_ways(source, destination, from, to)
+  @ties.ids().filter(tie => {
+    // `at` would leave a guard, which a caller's `must not panic` rejects.
+    ends = @ties.get(tie) else return false
+    if ends.from == from {
+      ends.to == to or not @ties_between(ends.to, to).is_empty()
+    } else {
+      ends.to == to and not @ties_between(from, ends.from).is_empty()
+    }
+  })
+}
+
 // Changing the routes
 
 // Marks the destination as on air or off air. The mark stays through any change of route.
@@ -551,71 +577,6 @@ pub restricted fn Pool.seize(
 pub type Reach =
   | ordinary                  // None.
   | override(TieId?, TieId?)  // Those that are named, or any tie if neither is.
-
-// Returns the ties that are on any way from the source to the destination, whether or not they're
-// in use or in service, in the order they were added.
-pub fn Pool.ties_for(self, source: SourceId, destination: DestinationId) -> List<TieId>
-    fails Refusal {
-  claim succeeds == (@sources.has(source) and @destinations.has(destination))
-  claim if fails refusal { @is_true_reason(refusal, source, destination, :ordinary) }
-  claim if succeeds {
-    result.all_distinct(tie => tie)
-      and every tie: TieId { result.has(tie) == @is_on_a_way(source, destination, tie) }
-  }
-
-  (from, to) = @frames_of(source, destination)
-  if from == to { return [] }
-
-  proof @ties_on_ways(source, destination, from, to)
-  @ties.ids().filter(tie => {
-    // `at` would leave a guard, which a caller's `must not panic` rejects.
-    ends = @ties.get(tie) else return false
-    if ends.from == from {
-      ends.to == to or not @ties_between(ends.to, to).is_empty()
-    } else {
-      ends.to == to and not @ties_between(from, ends.from).is_empty()
-    }
-  })
-}
-
-// Returns the ties that run straight from one frame to the other, in the order they were added.
-fn Pool.ties_between(self, from: FrameId, to: FrameId) -> [TieId] {
-  claim every tie: TieId { result.has(tie) == @runs(tie, from, to) }
-
-  @bundles.get((from, to)) else []
-}
-
-fn Pool.frames_of(self, source: SourceId, destination: DestinationId) -> (FrameId, FrameId)
-    fails Refusal {
-  from = @sources.get(source)?.frame else fail :unknown_source
-  to = @destinations.get(destination)?.frame else fail :unknown_destination
-  (from, to)
-}
-
-// True if the ties are a way from one frame to the other, or there are none and it's the same
-// frame.
-fn Pool.leads(self, ties: [TieId], from: FrameId, to: FrameId) -> Bool {
-  match ties {
-    [] => from == to
-    [tie] => @ties_between(from, to).has(tie)
-    [first, second] => {
-      ends = @ties.get(first) else return false
-      from != to and ends.from == from and @ties_between(ends.to, to).has(second)
-    }
-    else => false
-  }
-}
-
-// Returns the first tie of the routes that use this one, which may be itself, or none if it's free.
-fn Pool.first_tie_of(self, tie: TieId) -> TieId? {
-  claim every fed: DestinationId {
-    if @feeds(tie, fed) { result is not none and result == @first_ties.owner_of(fed) }
-  }
-
-  claim (result is none) == @feeds_nothing(tie)
-
-  @first_ties.owner_of(try @destinations_fed_by(tie).first())
-}
 
 // True unless the tie already carries the source by this way's first tie.
 fn Pool.needs_switching(self, tie: TieId, way: [TieId], source: SourceId) -> Bool {
@@ -946,10 +907,6 @@ fn Pool.blacked_out_by(
   lost + @displaced_from(second, way, source, destination).filter(fed => not @is_fed_by(first, fed))
 }
 
-fn Pool.is_fed_by(self, tie: TieId, destination: DestinationId) -> Bool {
-  @first_ties.owner_of(destination) == tie or @second_ties.owner_of(destination) == tie
-}
-
 fn Pool.displaced_from(
   self,
   tie: TieId,
@@ -975,11 +932,6 @@ fn Pool.work(self, way: [TieId], source: SourceId) -> (Int, Int, Int) {
   (switched.size, way.size, switched.count(tie => @source_on(tie) is not none))
 }
 
-// Numbers the ties from 1, in the order they were added. No tie at all comes before them.
-fn Pool.place_of(self, tie: TieId?) -> Int {
-  if tie is some(id) and @ties.has(id) { @ties.position_of(id) + 1 } else { 0 }
-}
-
 fn Pool.route_by(self, way: [TieId], source: SourceId) -> Route {
   claim result.map(leg => leg.tie()) == way
   claim every leg in result {
@@ -987,46 +939,4 @@ fn Pool.route_by(self, way: [TieId], source: SourceId) -> Route {
   }
 
   way.map(tie => if @needs_switching(tie, way, source) { Leg.fresh(tie) } else { Leg.reused(tie) })
-}
-
-// Keeping the links
-
-fn Pool.connect(edit self, source: SourceId, destination: DestinationId, way: [TieId]) {
-  proved require @is_path(source, destination, way)
-
-  // Whoever else is on these ties shows this source, by the same first tie.
-  proved require every tie in way {
-    every other: DestinationId {
-      if other != destination and @feeds(tie, other) {
-        @source_at(other) == source and @first_ties.owner_of(other) == way.first()
-      }
-    }
-  }
-
-  claim @has_plant_of(old self) and @has_route(source, destination, way)
-  claim every other: DestinationId { other == destination or @is_undisturbed(other, old self) }
-
-  @pictures.put(source, destination)
-  link(edit @first_ties, way.get(0), destination)
-  link(edit @second_ties, way.get(1), destination)
-}
-
-fn link(edit links: Groups<Tie, Destination>, tie: TieId?, destination: DestinationId) {
-  if tie is some(owner) {
-    links.put(owner, destination)
-  } else {
-    _ = links.remove_member(destination)
-  }
-}
-
-fn Pool.disconnect(edit self, destinations: [DestinationId]) {
-  claim @has_blacked_out(destinations, old self)
-
-  for at, destination in destinations {
-    invariant @has_blacked_out(destinations[..at], old self)
-
-    _ = @pictures.remove_member(destination)
-    _ = @first_ties.remove_member(destination)
-    _ = @second_ties.remove_member(destination)
-  }
 }
