@@ -10,7 +10,7 @@ must terminate
 must be proved
 
 part cost, links, search, terms, ways
-part proofs/ways
+part proofs/contenders, proofs/override, proofs/record, proofs/route, proofs/ways
 
 import idmap { Groups, Id, IdMap }
 

@@ -1,213 +1,5 @@
-// Why comparing just the contenders finds the best way.
+// Which ties are on a way, and so whether a refusal may say that two frames aren't joined.
 part of tielines
-
-// True if the way switches no tie beside a first tie that it could share, and none that's in use
-// beside one that's spare.
-spec fn Pool.is_thrifty(self, way: [TieId], source: SourceId) -> Bool {
-  every tie in way {
-    @is_set_for(tie, source, way.first()) or @is_worth_switching(tie, source)
-  }
-}
-
-spec fn Pool.is_worth_switching(self, tie: TieId, source: SourceId) -> Bool {
-  every other: TieId {
-    if @are_parallel(tie, other) {
-      not (@is_in_service(other) and @is_set_for(other, source, other))
-        and (@feeds_nothing(tie) or not @is_spare(other))
-    }
-  }
-}
-
-spec fn Pool.is_contending(
-  self,
-  source: SourceId,
-  destination: DestinationId,
-  way: [TieId],
-  reach: Reach,
-) -> Bool {
-  @is_open(source, destination, way, reach) and @is_thrifty(way, source)
-}
-
-// True if a tie costs no more than the other, on ways that begin with `first` and `other_first`.
-spec fn Pool.is_no_worse(
-  self,
-  tie: TieId,
-  first: TieId?,
-  other: TieId,
-  other_first: TieId?,
-  source: SourceId,
-) -> Bool {
-  @is_set_for(tie, source, first)
-    or (not @is_set_for(other, source, other_first) and (tie == other or @feeds_nothing(tie)))
-}
-
-spec fn Pool.matches(self, way: [TieId], other: [TieId], source: SourceId) -> Bool {
-  way.size == other.size and every at in 0..way.size {
-    @is_no_worse(way[at], way.first(), other[at], other.first(), source)
-  }
-}
-
-spec fn Pool.has_match(self, ways: [List<TieId>], other: [TieId], source: SourceId) -> Bool {
-  any way in ways { @matches(way, other, source) }
-}
-
-proof fn Pool.match_costs_no_more(
-  self,
-  way: [TieId],
-  other: [TieId],
-  source: SourceId,
-  asking: DestinationId,
-) {
-  require way.size <= 2, @matches(way, other, source)
-  claim @cost(way, source, asking) <= @cost(other, source, asking)
-
-  prove every each: DestinationId {
-    if @blacks_out(way, source, asking, each) { @blacks_out(other, source, asking, each) }
-  }
-
-  prove @toll(way, source, asking) <= @toll(other, source, asking)
-  prove @effort(way, source) <= @effort(other, source)
-}
-
-proof fn Pool.least_is_best(
-  self,
-  ways: [List<TieId>],
-  chosen: [TieId],
-  source: SourceId,
-  destination: DestinationId,
-  reach: Reach,
-) {
-  require every way in ways {
-    @cost(chosen, source, destination) <= @cost(way, source, destination)
-  }
-
-  require every way: List<TieId> {
-    if @is_open(source, destination, way, reach) { @has_match(ways, way, source) }
-  }
-
-  claim every other: List<TieId> {
-    if @is_open(source, destination, other, reach) {
-      @cost(chosen, source, destination) <= @cost(other, source, destination)
-    }
-  } by {
-    if ways.first_where(way => @matches(way, other, source)) is some(way) {
-      @match_costs_no_more(way, other, source, destination)
-    }
-  }
-}
-
-proof fn Pool.pair_contends(
-  self,
-  source: SourceId,
-  destination: DestinationId,
-  way: [TieId],
-  reach: Reach,
-) {
-  require way.size == 2, @is_path(source, destination, way)
-  require @may_use(way[0], way[0], source, destination, reach)
-  require @is_set_for(way[0], source, way[0]) or @is_worth_switching(way[0], source)
-  require @may_take(way[1], destination, reach)
-  require @feeds_nothing(way[1])
-    or every other: TieId { not (@are_parallel(way[1], other) and @is_spare(other)) }
-
-  claim @is_contending(source, destination, way, reach)
-
-  prove @is_worth_switching(way[1], source)
-}
-
-proof fn Pool.shared_way_contends(
-  self,
-  source: SourceId,
-  destination: DestinationId,
-  way: [TieId],
-  reach: Reach,
-) {
-  require way.size == 2, way[0] != way[1]
-  require @destinations.has(destination)
-  require @ties.get(way[1])?.to == @destinations.get(destination)?.frame
-  require every tie in way { @is_set_for(tie, source, way[0]) and @is_in_service(tie) }
-  claim @is_contending(source, destination, way, reach)
-}
-
-proof fn Pool.pair_matches(
-  self,
-  ways: [List<TieId>],
-  firsts: [TieId],
-  seconds: [TieId],
-  other: [TieId],
-  source: SourceId,
-) {
-  require other.size == 2, not @is_set_for(other[1], source, other[0])
-  require any first in firsts { @is_no_worse(first, first, other[0], other[0], source) }
-  require any second in seconds { second == other[1] or @feeds_nothing(second) }
-  require every first in firsts {
-    every second in seconds { ways.has([first, second]) }
-  }
-
-  claim @has_match(ways, other, source)
-}
-
-proof fn Pool.matches_stay(self, ways: [List<TieId>], more: [List<TieId>], source: SourceId) {
-  claim every way: List<TieId> {
-    if @has_match(ways, way, source) or @has_match(more, way, source) {
-      @has_match(ways + more, way, source)
-    }
-  }
-}
-
-// Any list of just those who'd be blacked out, each once, has the toll's counts.
-proof fn Pool.counts_toll(
-  self,
-  lost: [DestinationId],
-  way: [TieId],
-  source: SourceId,
-  asking: DestinationId,
-) {
-  require lost.all_distinct(each => each)
-  require every each: DestinationId { lost.has(each) == @blacks_out(way, source, asking, each) }
-  claim (lost.count(each => @is_on_air(each)), lost.size) == @toll(way, source, asking)
-
-  all = @destinations.ids().filter(each => @blacks_out(way, source, asking, each))
-  same_size(lost, all)
-  same_size(lost.filter(each => @is_on_air(each)), all.filter(each => @is_on_air(each)))
-}
-
-proof fn same_size(a: [DestinationId], b: [DestinationId]) {
-  require a.all_distinct(each => each), b.all_distinct(each => each)
-  require every each: DestinationId { a.has(each) == b.has(each) }
-  claim a.size == b.size
-
-  pigeonhole(a, each => each, b)
-  pigeonhole(b, each => each, a)
-}
-
-// A way that's open to an ordinary request is open to the override, and costs nobody a picture.
-proof fn Pool.is_harmless(self, source: SourceId, destination: DestinationId, way: [TieId]) {
-  require @is_open(source, destination, way, :ordinary)
-  claim every other: DestinationId { not @blacks_out(way, source, destination, other) }
-  claim @toll(way, source, destination) == (0, 0)
-  claim every reach: Reach { @is_open(source, destination, way, reach) }
-}
-
-proof fn Pool.reuses_what_is_there(
-  self,
-  source: SourceId,
-  destination: DestinationId,
-  way: [TieId],
-) {
-  require @is_best(source, destination, way, :ordinary)
-  claim if @could_share_a_way(source, destination) { @switches_nothing(way, source) }
-
-  if @source_at(destination) == source { return }
-  @is_harmless(source, destination, way)
-  prove every other: List<TieId> {
-    if @is_open(source, destination, other, :ordinary) {
-      @effort(way, source).0 <= @effort(other, source).0
-    }
-  } by {
-    @is_harmless(source, destination, other)
-  }
-}
 
 proof fn Pool.ties_on_ways(
   self,
@@ -251,60 +43,5 @@ proof fn Pool.joined_by_ties(self, source: SourceId, destination: DestinationId)
     if @is_on_a_way(source, destination, tie) {
       any way: List<TieId> { @is_path(source, destination, way) }
     }
-  }
-}
-
-spec fn Pool.is_least_harmful(
-  self,
-  source: SourceId,
-  destination: DestinationId,
-  way: [TieId],
-  reach: Reach,
-) -> Bool {
-  @is_open(source, destination, way, reach) and every other: List<TieId> {
-    if @is_open(source, destination, other, reach) {
-      @toll(way, source, destination) <= @toll(other, source, destination)
-    }
-  }
-}
-
-proof fn Pool.no_toll_is_least(
-  self,
-  source: SourceId,
-  destination: DestinationId,
-  way: [TieId],
-  reach: Reach,
-) {
-  require @is_open(source, destination, way, reach) and @toll(way, source, destination) == (0, 0)
-  claim @is_least_harmful(source, destination, way, reach)
-}
-
-proof fn Pool.toll_counts_air(self, way: [TieId], source: SourceId, asking: DestinationId) {
-  claim @toll(way, source, asking).0 >= 0
-  claim (@toll(way, source, asking).0 == 0) == @spares_air(way, source, asking)
-}
-
-proof fn Pool.least_toll_spares_air(
-  self,
-  source: SourceId,
-  destination: DestinationId,
-  way: [TieId],
-  reach: Reach,
-) {
-  require @is_least_harmful(source, destination, way, reach)
-  claim every other: List<TieId> {
-    if @is_open(source, destination, other, reach) and @spares_air(other, source, destination) {
-      @spares_air(way, source, destination)
-    }
-  } by {
-    @toll_counts_air(way, source, destination)
-    @toll_counts_air(other, source, destination)
-  }
-}
-
-proof fn Pool.keeps_sources(self, before: Pool) {
-  require every each: DestinationId { before.is_dark(each) or @is_undisturbed(each, before) }
-  claim every tie: TieId {
-    before.feeds_nothing(tie) or @source_on(tie) == before.source_on(tie)
   }
 }
