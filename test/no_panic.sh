@@ -4,6 +4,9 @@ set -e
 # still be released. The package's own `must` lines don't show that, since its guards may rest on
 # claims that aren't used for an importer.
 
+. test/helpers/signatures.sh
+signatures=$(list_signatures)
+
 package=$PWD
 app=$(mktemp -d)
 trap 'rm -rf "$app"' EXIT
@@ -55,7 +58,7 @@ fn main() {
 END
 
 # A public function that's added later has to be called above too.
-names=$(sed -nE 's/^pub (restricted |inline )*fn ([A-Za-z]+\.)?([a-z0-9_]+).*/\3/p' "$package"/*.stet)
+names=$(echo "$signatures" | sed -nE 's/^pub (restricted |inline )*fn ([A-Za-z]+\.)?([a-z0-9_]+).*/\3/p')
 test -n "$names"
 for name in $names; do
   if ! grep -q "\.$name(" src/main.stet; then

@@ -4,15 +4,15 @@ set -e
 # call cover nothing else. A `claim never uses` can't rule out a write to a field, so this also
 # reads the package's public signatures, as the compiler lists them.
 
+. test/helpers/signatures.sh
+
 package=$PWD
 scratch=$(mktemp -d)
 trap 'rm -rf "$scratch"' EXIT
 
 # Prints each other public function in this folder that edits anything, or returns a pool.
 list_uncovered() {
-  for module in *.stet; do
-    test "$module" = package.stet || stet doc "$module" --quiet
-  done > "$scratch/signatures"
+  list_signatures > "$scratch/signatures"
   sed -E 's/(fn Pool\.[a-z0-9_]+\()edit self/\1self/; /^pub fn Pool\.new\(\) -> Pool$/d' \
     "$scratch/signatures" | grep -wE 'edit|->.*Pool' || test $? = 1
 }
@@ -25,18 +25,18 @@ if [ -n "$uncovered" ]; then
 fi
 
 # The rest shows that such edits are caught. Each could black out an on-air destination.
-mkdir "$scratch/package"
+mkdir -p "$scratch/package/proofs"
 cd "$scratch/package"
-cp "$package"/*.stet .
-mkdir proofs
-cp "$package"/proofs/*.stet proofs
 
+# Adds the function $1 to the file $2, or else to tielines.stet, in place of the last one added.
 add_function() {
-  printf '\n%s\n' "$1" | cat "$package/tielines.stet" - > tielines.stet
+  cp "$package"/*.stet .
+  cp "$package"/proofs/*.stet proofs
+  printf '\n%s\n' "$1" >> "${2:-tielines.stet}"
 }
 
 expect_listed() {
-  add_function "$1"
+  add_function "$@"
   stet check
   list_uncovered | grep clear_tie
 }
@@ -63,3 +63,7 @@ expect_listed 'pub fn Pool.clear_ties_of(edit self, edit other: Pool) { other = 
 expect_listed 'pub fn Pool.clear_ties(take self) -> Pool {
   Pool { ..self, pictures: Groups.new(), first_ties: Groups.new() }
 }'
+
+for part in links.stet proofs/record.stet; do
+  expect_listed 'pub fn clear_ties(edit pool: Pool) { pool = Pool.new() }' $part
+done
