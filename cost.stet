@@ -18,19 +18,19 @@ fn Pool.route_by(self, way: [TieId], source: SourceId) -> Route {
 }
 
 // Counts the ties that the way would switch, all of its ties, and those switched while in use.
-fn Pool.work(self, way: [TieId], source: SourceId) -> (Int, Int, Int) {
-  claim result == @effort(way, source)
+fn Pool.count_work(self, way: [TieId], source: SourceId) -> (Int, Int, Int) {
+  claim result == @work(way, source)
 
   switched = way.filter(tie => @needs_switching(tie, way, source))
   (switched.size, way.size, switched.count(tie => @source_on(tie) is not none))
 }
 
 // Counts the on-air destinations that taking the way would black out, and then all of them.
-fn Pool.harm(self, way: [TieId], source: SourceId, destination: DestinationId) -> (Int, Int) {
-  claim if way.size <= 2 { result == @toll(way, source, destination) }
+fn Pool.count_harm(self, way: [TieId], source: SourceId, destination: DestinationId) -> (Int, Int) {
+  claim if way.size <= 2 { result == @harm(way, source, destination) }
 
   lost = @blacked_out_by(way, source, destination)
-  proof if way.size <= 2 { @counts_toll(lost, way, source, destination) }
+  proof if way.size <= 2 { @lost_are_the_harm(lost, way, source, destination) }
   (lost.count(each => @is_on_air(each)), lost.size)
 }
 
@@ -51,7 +51,7 @@ fn Pool.blacked_out_by(
   first = way.get(0) else return []
   lost = @displaced_from(first, way, source, destination)
   second = way.get(1) else return lost
-  lost + @displaced_from(second, way, source, destination).filter(fed => not @is_fed_by(first, fed))
+  lost + @displaced_from(second, way, source, destination).filter(fed => not @is_fed_by(fed, first))
 }
 
 fn Pool.displaced_from(

@@ -3,7 +3,7 @@
 part of tielines
 
 fn Pool.connect(edit self, source: SourceId, destination: DestinationId, way: [TieId]) {
-  proved require @is_path(source, destination, way)
+  proved require @is_way(source, destination, way)
 
   // Whoever else is on these ties shows this source, by the same first tie.
   proved require every tie in way {
@@ -42,7 +42,9 @@ fn Pool.disconnect(edit self, destinations: [DestinationId]) {
   }
 }
 
-fn Pool.is_fed_by(self, tie: TieId, destination: DestinationId) -> Bool {
+fn Pool.is_fed_by(self, destination: DestinationId, tie: TieId) -> Bool {
+  claim result == @feeds(tie, destination)
+
   @first_ties.owner_of(destination) == tie or @second_ties.owner_of(destination) == tie
 }
 

@@ -52,7 +52,7 @@ fn Pool.way_to_seize(
   if harmless is some(way) {
     proof @is_harmless(source, destination, way)
     proof @reuses_what_is_there(source, destination, way)
-    proof @no_toll_is_least(source, destination, way, allowed)
+    proof @no_harm_is_least(source, destination, way, allowed)
     return way
   }
 
@@ -97,7 +97,7 @@ fn Pool.best_way(self, source: SourceId, destination: DestinationId, reach: Reac
   ways = @contending_ways(from, to, source, destination, reach)
   best: List<TieId>? = copy ways.min_by(way => {
     order_added = (@place_of(way.get(0)), @place_of(way.get(1)))
-    (@harm(way, source, destination), @work(way, source), order_added)
+    (@count_harm(way, source, destination), @count_work(way, source), order_added)
   })
 
   proof if best is some(chosen) { @least_is_best(ways, chosen, source, destination, reach) }
@@ -114,7 +114,7 @@ fn Pool.contending_ways(
   reach: Reach,
 ) -> List<List<TieId>> {
   proved require from != to
-  proved require @sources.get(source)?.frame == from and @destinations.get(destination)?.frame == to
+  proved require @are_in(source, destination, from, to)
   proved require @source_at(destination) != source
   claim every way in result { @is_contending(source, destination, way, reach) }
   claim every way: List<TieId> {
@@ -151,7 +151,7 @@ fn Pool.ways_through(
   reach: Reach,
 ) -> List<List<TieId>> {
   proved require from != to
-  proved require @sources.get(source)?.frame == from and @destinations.get(destination)?.frame == to
+  proved require @are_in(source, destination, from, to)
   proved require @source_at(destination) != source
   claim every way in result { @is_contending(source, destination, way, reach) }
   claim every way: List<TieId> {
@@ -177,8 +177,8 @@ fn Pool.ways_through(
       @has_match(switching, way, source) or @has_match(sharing, way, source)
     }
   } by {
-    prove @may_use(way[0], way[0], source, destination, reach)
-    prove @may_use(way[1], way[0], source, destination, reach) and @runs(way[1], third, to)
+    prove @is_usable(way[0], way[0], source, destination, reach)
+    prove @is_usable(way[1], way[0], source, destination, reach) and @runs(way[1], third, to)
     if @is_set_for(way[1], source, way[0]) {
       prove sharing.has([way[0], way[1]])
       prove @matches([way[0], way[1]], way, source)
@@ -240,12 +240,12 @@ fn Pool.first_contenders(
   proved require @sources.get(source)?.frame == from and @source_at(destination) != source
   claim every tie in result {
     @runs(tie, from, to)
-      and @may_use(tie, tie, source, destination, reach)
+      and @is_usable(tie, tie, source, destination, reach)
       and (@is_set_for(tie, source, tie) or @is_worth_switching(tie, source))
   }
 
   claim every tie: TieId {
-    if @runs(tie, from, to) and @may_use(tie, tie, source, destination, reach) {
+    if @runs(tie, from, to) and @is_usable(tie, tie, source, destination, reach) {
       any contender in result { @is_no_worse(contender, contender, tie, tie, source) }
     }
   }
@@ -269,24 +269,24 @@ fn Pool.contenders_to_switch(
 ) -> List<TieId> {
   claim every tie in result {
     @runs(tie, from, to)
-      and @may_take(tie, destination, reach)
+      and @is_switchable(tie, destination, reach)
       and (@feeds_nothing(tie)
         or every other: TieId { not (@runs(other, from, to) and @is_spare(other)) })
   }
 
   claim every tie: TieId {
-    if @runs(tie, from, to) and @may_take(tie, destination, reach) {
+    if @runs(tie, from, to) and @is_switchable(tie, destination, reach) {
       any contender in result { contender == tie or @feeds_nothing(contender) }
     }
   }
 
   ties = @ties_between(from, to)
   if ties.first_where(tie => @is_free(tie) and @is_in_service(tie)) is some(tie) { return [tie] }
-  ties.filter(tie => @may_switch(tie, destination, reach) and @is_in_service(tie))
+  ties.filter(tie => @is_within_reach(tie, destination, reach) and @is_in_service(tie))
 }
 
-// True if the request may switch this tie, which is in use, so long as it's in service.
-fn Pool.may_switch(self, tie: TieId, destination: DestinationId, reach: Reach) -> Bool {
+// True if the tie's being in use doesn't keep the request off it. It may still be out of service.
+fn Pool.is_within_reach(self, tie: TieId, destination: DestinationId, reach: Reach) -> Bool {
   claim result
     == ((@feeds_only(tie, destination) and not @is_on_air(destination))
       or reach == :override(none, none)

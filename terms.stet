@@ -58,6 +58,17 @@ pub spec fn Pool.is_set_for(self, tie: TieId, source: SourceId, first: TieId?) -
 
 // Ways
 
+// True if the source is in the frame `from`, and the destination in the frame `to`.
+pub spec fn Pool.are_in(
+  self,
+  source: SourceId,
+  destination: DestinationId,
+  from: FrameId,
+  to: FrameId,
+) -> Bool {
+  @sources.get(source)?.frame == from and @destinations.get(destination)?.frame == to
+}
+
 pub spec fn Pool.runs(self, tie: TieId, from: FrameId, to: FrameId) -> Bool {
   @ties.get(tie) is some(ends) and ends.from == from and ends.to == to
 }
@@ -71,7 +82,7 @@ pub spec fn Pool.are_parallel(self, a: TieId?, b: TieId?) -> Bool {
 
 // True if the ties are a way from the source's frame to the destination's, or with no tie, if those
 // are the same frame.
-pub spec fn Pool.is_path(self, source: SourceId, destination: DestinationId, way: [TieId]) -> Bool {
+pub spec fn Pool.is_way(self, source: SourceId, destination: DestinationId, way: [TieId]) -> Bool {
   from = @sources.get(source)?.frame else return false
   to = @destinations.get(destination)?.frame else return false
   match way {
@@ -91,14 +102,14 @@ pub spec fn Pool.is_on_a_way(
   destination: DestinationId,
   tie: TieId,
 ) -> Bool {
-  @is_path(source, destination, [tie]) or any other: TieId {
-    @is_path(source, destination, [tie, other]) or @is_path(source, destination, [other, tie])
+  @is_way(source, destination, [tie]) or any other: TieId {
+    @is_way(source, destination, [tie, other]) or @is_way(source, destination, [other, tie])
   }
 }
 
 pub spec fn Pool.has_spare_way(self, source: SourceId, destination: DestinationId) -> Bool {
   any way: List<TieId> {
-    @is_path(source, destination, way) and every tie in way { @is_spare(tie) }
+    @is_way(source, destination, way) and every tie in way { @is_spare(tie) }
   }
 }
 
@@ -109,7 +120,7 @@ pub spec fn Pool.switches_nothing(self, way: [TieId], source: SourceId) -> Bool 
 // True if a way that's all in service already carries the source to the destination's frame.
 pub spec fn Pool.could_share_a_way(self, source: SourceId, destination: DestinationId) -> Bool {
   any way: List<TieId> {
-    @is_path(source, destination, way)
+    @is_way(source, destination, way)
       and @switches_nothing(way, source)
       and every tie in way { @is_in_service(tie) }
   }
@@ -130,13 +141,13 @@ pub spec fn Pool.is_open(
   way: [TieId],
   reach: Reach,
 ) -> Bool {
-  @is_path(source, destination, way)
-    and every tie in way { @may_use(tie, way.first(), source, destination, reach) }
+  @is_way(source, destination, way)
+    and every tie in way { @is_usable(tie, way.first(), source, destination, reach) }
 }
 
-// True if a request may use the tie on a way that begins with `first`. A tie that's out of service
-// is only for those who already have the source by it.
-pub spec fn Pool.may_use(
+// True if a request may share the tie or switch it, on a way that begins with `first`. A tie that's
+// out of service is only for those who already have the source by it.
+pub spec fn Pool.is_usable(
   self,
   tie: TieId,
   first: TieId?,
@@ -145,11 +156,11 @@ pub spec fn Pool.may_use(
   reach: Reach,
 ) -> Bool {
   if @is_set_for(tie, source, first) { return @is_in_service(tie) or @feeds(tie, destination) }
-  @may_take(tie, destination, reach)
+  @is_switchable(tie, destination, reach)
 }
 
-// True if a request may switch the tie.
-pub spec fn Pool.may_take(self, tie: TieId, destination: DestinationId, reach: Reach) -> Bool {
+// True if a request may switch the tie, since it's in service, and is free or within its reach.
+pub spec fn Pool.is_switchable(self, tie: TieId, destination: DestinationId, reach: Reach) -> Bool {
   if not @is_in_service(tie) { return false }
 
   @feeds_nothing(tie)
@@ -205,18 +216,18 @@ pub spec fn Pool.cost(
   source: SourceId,
   asking: DestinationId,
 ) -> ((Int, Int), (Int, Int, Int)) {
-  (@toll(way, source, asking), @effort(way, source))
+  (@harm(way, source, asking), @work(way, source))
 }
 
 // How many on-air destinations the way would black out, and how many in all.
-pub spec fn Pool.toll(self, way: [TieId], source: SourceId, asking: DestinationId) -> (Int, Int) {
+pub spec fn Pool.harm(self, way: [TieId], source: SourceId, asking: DestinationId) -> (Int, Int) {
   opaque
   lost = @destinations.ids().filter(each => @blacks_out(way, source, asking, each))
   (lost.count(each => @is_on_air(each)), lost.size)
 }
 
 // How many ties the way would switch, how many it has, and how many of those switched are in use.
-pub spec fn Pool.effort(self, way: [TieId], source: SourceId) -> (Int, Int, Int) {
+pub spec fn Pool.work(self, way: [TieId], source: SourceId) -> (Int, Int, Int) {
   opaque
   switched = way.count(tie => not @is_set_for(tie, source, way.first()))
   in_use = way.count(tie => not @is_set_for(tie, source, way.first()) and not @feeds_nothing(tie))
@@ -282,7 +293,7 @@ pub spec fn Pool.is_true_reason(
   reach: Reach,
 ) -> Bool {
   is_known = @sources.has(source) and @destinations.has(destination)
-  is_joined = any way: List<TieId> { @is_path(source, destination, way) }
+  is_joined = any way: List<TieId> { @is_way(source, destination, way) }
   match refusal {
     :unknown_source => not @sources.has(source)
     :unknown_destination => not @destinations.has(destination)

@@ -95,10 +95,10 @@ pub type Pool {
     }
   }
 
-  // Every picture has an unbroken path from its source.
+  // Every picture has an unbroken way from its source.
   claim every destination: DestinationId {
     if @pictures.owner_of(destination) is some(source) {
-      @is_path(source, destination, @way_to(destination))
+      @is_way(source, destination, @way_to(destination))
     } else {
       @first_ties.owner_of(destination) is none
     }
@@ -415,7 +415,7 @@ pub fn Pool.record(edit self, source: SourceId, destination: DestinationId, thro
     fails :unknown_source
   } else if not (old @destinations).has(destination) {
     fails :unknown_destination
-  } else if not (old self).is_path(source, destination, through) {
+  } else if not (old self).is_way(source, destination, through) {
     fails :unsuitable_tie
   } else if not (old self).is_dark(destination) {
     fails :destination_has_another_route
@@ -451,14 +451,14 @@ pub fn Pool.record(edit self, source: SourceId, destination: DestinationId, thro
   claim every patched: Map<TieId, Input> {
     if (old self).agrees_with(patched)
         and (old self).is_dark(destination)
-        and (old self).is_path(source, destination, through)
+        and (old self).is_way(source, destination, through)
         and delivers(patched, source, through) {
       succeeds and @agrees_with(patched)
     }
   }
 
   (from, to) = @frames_of(source, destination)
-  if not @leads(through, from, to) { fail :unsuitable_tie }
+  if not @is_way_between(through, from, to) { fail :unsuitable_tie }
   if @source_at(destination) is some(shown) {
     if shown == source and @ties_feeding(destination) == through { return }
     fail :destination_has_another_route
@@ -555,7 +555,7 @@ pub restricted fn Pool.seize(
     on_air = result.lost.count(lost => (old self).is_on_air(lost))
     every way: List<TieId> {
       if (old self).is_open(source, destination, way, allowed) {
-        (on_air, result.lost.size) <= (old self).toll(way, source, destination)
+        (on_air, result.lost.size) <= (old self).harm(way, source, destination)
       }
     }
   }
@@ -563,8 +563,8 @@ pub restricted fn Pool.seize(
   way = @way_to_seize(source, destination, sacrifice, second_sacrifice)
   route = @route_by(way, source)
   lost = @blacked_out_by(way, source, destination)
-  proof @counts_toll(lost, way, source, destination)
-  proof @least_toll_spares_air(source, destination, way, allowed)
+  proof @lost_are_the_harm(lost, way, source, destination)
+  proof @least_harm_spares_air(source, destination, way, allowed)
   @disconnect(lost)
   @connect(source, destination, way)
   Seizure { route, lost }

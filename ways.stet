@@ -18,7 +18,13 @@ fn Pool.ties_between(self, from: FrameId, to: FrameId) -> [TieId] {
 
 // True if the ties are a way from one frame to the other, or there are none and it's the same
 // frame.
-fn Pool.leads(self, ties: [TieId], from: FrameId, to: FrameId) -> Bool {
+fn Pool.is_way_between(self, ties: [TieId], from: FrameId, to: FrameId) -> Bool {
+  claim every source: SourceId {
+    every destination: DestinationId {
+      if @are_in(source, destination, from, to) { result == @is_way(source, destination, ties) }
+    }
+  }
+
   match ties {
     [] => from == to
     [tie] => @ties_between(from, to).has(tie)

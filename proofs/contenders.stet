@@ -65,8 +65,8 @@ proof fn Pool.match_costs_no_more(
     if @blacks_out(way, source, asking, each) { @blacks_out(other, source, asking, each) }
   }
 
-  prove @toll(way, source, asking) <= @toll(other, source, asking)
-  prove @effort(way, source) <= @effort(other, source)
+  prove @harm(way, source, asking) <= @harm(other, source, asking)
+  prove @work(way, source) <= @work(other, source)
 }
 
 proof fn Pool.least_is_best(
@@ -103,10 +103,10 @@ proof fn Pool.pair_contends(
   way: [TieId],
   reach: Reach,
 ) {
-  require way.size == 2, @is_path(source, destination, way)
-  require @may_use(way[0], way[0], source, destination, reach)
+  require way.size == 2, @is_way(source, destination, way)
+  require @is_usable(way[0], way[0], source, destination, reach)
   require @is_set_for(way[0], source, way[0]) or @is_worth_switching(way[0], source)
-  require @may_take(way[1], destination, reach)
+  require @is_switchable(way[1], destination, reach)
   require @feeds_nothing(way[1])
     or every other: TieId { not (@are_parallel(way[1], other) and @is_spare(other)) }
 

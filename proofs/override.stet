@@ -1,8 +1,8 @@
 // Why the override counts its harm rightly, and does the least that it can.
 part of tielines
 
-// Any list of just those who'd be blacked out, each once, has the toll's counts.
-proof fn Pool.counts_toll(
+// Any list of just those who'd be blacked out, each once, has the counts of `harm`.
+proof fn Pool.lost_are_the_harm(
   self,
   lost: [DestinationId],
   way: [TieId],
@@ -11,7 +11,7 @@ proof fn Pool.counts_toll(
 ) {
   require lost.all_distinct(each => each)
   require every each: DestinationId { lost.has(each) == @blacks_out(way, source, asking, each) }
-  claim (lost.count(each => @is_on_air(each)), lost.size) == @toll(way, source, asking)
+  claim (lost.count(each => @is_on_air(each)), lost.size) == @harm(way, source, asking)
 
   all = @destinations.ids().filter(each => @blacks_out(way, source, asking, each))
   same_size(lost, all)
@@ -36,28 +36,28 @@ spec fn Pool.is_least_harmful(
 ) -> Bool {
   @is_open(source, destination, way, reach) and every other: List<TieId> {
     if @is_open(source, destination, other, reach) {
-      @toll(way, source, destination) <= @toll(other, source, destination)
+      @harm(way, source, destination) <= @harm(other, source, destination)
     }
   }
 }
 
-proof fn Pool.no_toll_is_least(
+proof fn Pool.no_harm_is_least(
   self,
   source: SourceId,
   destination: DestinationId,
   way: [TieId],
   reach: Reach,
 ) {
-  require @is_open(source, destination, way, reach) and @toll(way, source, destination) == (0, 0)
+  require @is_open(source, destination, way, reach) and @harm(way, source, destination) == (0, 0)
   claim @is_least_harmful(source, destination, way, reach)
 }
 
-proof fn Pool.toll_counts_air(self, way: [TieId], source: SourceId, asking: DestinationId) {
-  claim @toll(way, source, asking).0 >= 0
-  claim (@toll(way, source, asking).0 == 0) == @spares_air(way, source, asking)
+proof fn Pool.harm_counts_air(self, way: [TieId], source: SourceId, asking: DestinationId) {
+  claim @harm(way, source, asking).0 >= 0
+  claim (@harm(way, source, asking).0 == 0) == @spares_air(way, source, asking)
 }
 
-proof fn Pool.least_toll_spares_air(
+proof fn Pool.least_harm_spares_air(
   self,
   source: SourceId,
   destination: DestinationId,
@@ -70,7 +70,7 @@ proof fn Pool.least_toll_spares_air(
       @spares_air(way, source, destination)
     }
   } by {
-    @toll_counts_air(way, source, destination)
-    @toll_counts_air(other, source, destination)
+    @harm_counts_air(way, source, destination)
+    @harm_counts_air(other, source, destination)
   }
 }

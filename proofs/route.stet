@@ -5,7 +5,7 @@ part of tielines
 proof fn Pool.is_harmless(self, source: SourceId, destination: DestinationId, way: [TieId]) {
   require @is_open(source, destination, way, :ordinary)
   claim every other: DestinationId { not @blacks_out(way, source, destination, other) }
-  claim @toll(way, source, destination) == (0, 0)
+  claim @harm(way, source, destination) == (0, 0)
   claim every reach: Reach { @is_open(source, destination, way, reach) }
 }
 
@@ -22,7 +22,7 @@ proof fn Pool.reuses_what_is_there(
   @is_harmless(source, destination, way)
   prove every other: List<TieId> {
     if @is_open(source, destination, other, :ordinary) {
-      @effort(way, source).0 <= @effort(other, source).0
+      @work(way, source).0 <= @work(other, source).0
     }
   } by {
     @is_harmless(source, destination, other)

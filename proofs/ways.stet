@@ -9,7 +9,7 @@ proof fn Pool.ties_on_ways(
   to: FrameId,
 ) {
   require from != to
-  require @sources.get(source)?.frame == from and @destinations.get(destination)?.frame == to
+  require @are_in(source, destination, from, to)
   claim every tie: TieId {
     @is_on_a_way(source, destination, tie)
       == (@ties.get(tie) is some(ends)
@@ -21,11 +21,11 @@ proof fn Pool.ties_on_ways(
   } by {
     if @ties.get(tie) is some(ends) {
       if ends.from == from and @ties_between(ends.to, to).first() is some(second) {
-        prove @is_path(source, destination, [tie, second])
+        prove @is_way(source, destination, [tie, second])
       }
 
       if ends.to == to and @ties_between(from, ends.from).first() is some(first) {
-        prove @is_path(source, destination, [first, tie])
+        prove @is_way(source, destination, [first, tie])
       }
     }
   }
@@ -34,14 +34,14 @@ proof fn Pool.ties_on_ways(
 proof fn Pool.joined_by_ties(self, source: SourceId, destination: DestinationId) {
   require not @can_route(source, destination)
   claim every way: List<TieId> {
-    if @is_path(source, destination, way) {
+    if @is_way(source, destination, way) {
       not way.is_empty() and @is_on_a_way(source, destination, way[0])
     }
   }
 
   claim every tie: TieId {
     if @is_on_a_way(source, destination, tie) {
-      any way: List<TieId> { @is_path(source, destination, way) }
+      any way: List<TieId> { @is_way(source, destination, way) }
     }
   }
 }
