@@ -177,7 +177,7 @@ fn Pool.ways_through(
       @has_match(switching, way, source) or @has_match(sharing, way, source)
     }
   } by {
-    prove @is_usable(way[0], way[0], source, destination, reach)
+    prove @is_usable_as_first(way[0], source, destination, reach)
     prove @is_usable(way[1], way[0], source, destination, reach) and @runs(way[1], third, to)
     if @is_set_for(way[1], source, way[0]) {
       prove sharing.has([way[0], way[1]])
@@ -223,6 +223,9 @@ fn Pool.ways_to_share(self, third: FrameId, to: FrameId, source: SourceId) -> Li
   @ties_between(third, to).filter_map(second => {
     if @source_on(second) != source or not @is_in_service(second) { return none }
     first = try @first_tie_of(second)
+
+    // The search tries every frame as the third, even the source's own. A tie out of that frame is
+    // its own first tie, and is no way of two.
     if first != second and @is_in_service(first) { copy [first, second][..] } else { none }
   })
 }
@@ -240,13 +243,13 @@ fn Pool.first_contenders(
   proved require @sources.get(source)?.frame == from and @source_at(destination) != source
   claim every tie in result {
     @runs(tie, from, to)
-      and @is_usable(tie, tie, source, destination, reach)
-      and (@is_set_for(tie, source, tie) or @is_worth_switching(tie, source))
+      and @is_usable_as_first(tie, source, destination, reach)
+      and (@is_first_tie_for(tie, source) or @is_worth_switching(tie, source))
   }
 
   claim every tie: TieId {
-    if @runs(tie, from, to) and @is_usable(tie, tie, source, destination, reach) {
-      any contender in result { @is_no_worse(contender, contender, tie, tie, source) }
+    if @runs(tie, from, to) and @is_usable_as_first(tie, source, destination, reach) {
+      any contender in result { @is_no_worse_as_first(contender, tie, source) }
     }
   }
 

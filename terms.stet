@@ -56,6 +56,12 @@ pub spec fn Pool.is_set_for(self, tie: TieId, source: SourceId, first: TieId?) -
   }
 }
 
+// True if the tie carries the source as a route's first tie, or its only one. Such a tie is itself
+// the one that its way begins with.
+pub spec fn Pool.is_first_tie_for(self, tie: TieId, source: SourceId) -> Bool {
+  @is_set_for(tie, source, first: tie)
+}
+
 // Ways
 
 // True if the source is in the frame `from`, and the destination in the frame `to`.
@@ -157,6 +163,17 @@ pub spec fn Pool.is_usable(
 ) -> Bool {
   if @is_set_for(tie, source, first) { return @is_in_service(tie) or @feeds(tie, destination) }
   @is_switchable(tie, destination, reach)
+}
+
+// True if a request may begin its way with the tie.
+pub spec fn Pool.is_usable_as_first(
+  self,
+  tie: TieId,
+  source: SourceId,
+  destination: DestinationId,
+  reach: Reach,
+) -> Bool {
+  @is_usable(tie, first: tie, source, destination, reach)
 }
 
 // True if a request may switch the tie, since it's in service, and is free or within its reach.
@@ -276,7 +293,7 @@ pub spec fn Pool.has_routed(
           and not before.could_share_a_way(source, destination)
           and every other: TieId {
             if before.are_parallel(tie, other) {
-              not (before.is_in_service(other) and before.is_set_for(other, source, other))
+              not (before.is_in_service(other) and before.is_first_tie_for(other, source))
                 and (before.feeds_nothing(tie) or not before.is_spare(other))
             }
           }

@@ -9,15 +9,17 @@ spec fn Pool.is_thrifty(self, way: [TieId], source: SourceId) -> Bool {
   }
 }
 
+// True if no tie beside this one would do better, by being shared or by being spare.
 spec fn Pool.is_worth_switching(self, tie: TieId, source: SourceId) -> Bool {
   every other: TieId {
     if @are_parallel(tie, other) {
-      not (@is_in_service(other) and @is_set_for(other, source, other))
+      not (@is_in_service(other) and @is_first_tie_for(other, source))
         and (@feeds_nothing(tie) or not @is_spare(other))
     }
   }
 }
 
+// True if the search may list the way.
 spec fn Pool.is_contending(
   self,
   source: SourceId,
@@ -41,6 +43,12 @@ spec fn Pool.is_no_worse(
     or (not @is_set_for(other, source, other_first) and (tie == other or @feeds_nothing(tie)))
 }
 
+// The same, where each tie begins its own way.
+spec fn Pool.is_no_worse_as_first(self, tie: TieId, other: TieId, source: SourceId) -> Bool {
+  @is_no_worse(tie, first: tie, other, other_first: other, source)
+}
+
+// True if the way is as long as the other, and no worse tie for tie.
 spec fn Pool.matches(self, way: [TieId], other: [TieId], source: SourceId) -> Bool {
   way.size == other.size and every at in 0..way.size {
     @is_no_worse(way[at], way.first(), other[at], other.first(), source)
@@ -104,8 +112,8 @@ proof fn Pool.pair_contends(
   reach: Reach,
 ) {
   require way.size == 2, @is_way(source, destination, way)
-  require @is_usable(way[0], way[0], source, destination, reach)
-  require @is_set_for(way[0], source, way[0]) or @is_worth_switching(way[0], source)
+  require @is_usable_as_first(way[0], source, destination, reach)
+  require @is_first_tie_for(way[0], source) or @is_worth_switching(way[0], source)
   require @is_switchable(way[1], destination, reach)
   require @feeds_nothing(way[1])
     or every other: TieId { not (@are_parallel(way[1], other) and @is_spare(other)) }
@@ -138,7 +146,7 @@ proof fn Pool.pair_matches(
   source: SourceId,
 ) {
   require other.size == 2, not @is_set_for(other[1], source, other[0])
-  require any first in firsts { @is_no_worse(first, first, other[0], other[0], source) }
+  require any first in firsts { @is_no_worse_as_first(first, other[0], source) }
   require any second in seconds { second == other[1] or @feeds_nothing(second) }
   require every first in firsts {
     every second in seconds { ways.has([first, second]) }
