@@ -5,28 +5,26 @@ part of tielines
 // Which ties in service a request may switch, besides a free one, or its destination's own while
 // off air.
 pub type Reach =
-  | ordinary                  // None.
-  | override(TieId?, TieId?)  // Those that are named, or any tie if neither is.
+  | ordinary               // None.
+  | named(TieId?, TieId?)  // Those that the override was told to sacrifice.
+  | any_tie                // All of them, since the override was left to choose.
 
 // Returns the way that an ordinary request would take, or else the best that the override may use.
 fn Pool.way_to_seize(
   self,
   source: SourceId,
   destination: DestinationId,
-  sacrifice: TieId?,
-  second_sacrifice: TieId?,
+  reach: Reach,
 ) -> List<TieId> fails Refusal {
-  spec allowed = Reach.override(sacrifice, second_sacrifice)
-
   claim if fails refusal {
-    @is_true_reason(refusal, source, destination, allowed)
-      and (not @is_suitable(source, destination, allowed)
-        or every way: List<TieId> { not @is_open(source, destination, way, allowed) })
+    @is_true_reason(refusal, source, destination, reach)
+      and (not @is_suitable(source, destination, reach)
+        or every way: List<TieId> { not @is_open(source, destination, way, reach) })
   }
 
   claim if succeeds {
-    @is_suitable(source, destination, allowed)
-      and @is_least_harmful(source, destination, result, allowed)
+    @is_suitable(source, destination, reach)
+      and @is_least_harmful(source, destination, result, reach)
   }
 
   claim if succeeds and @can_route(source, destination) {
@@ -35,7 +33,7 @@ fn Pool.way_to_seize(
   }
 
   claim if succeeds and not @can_route(source, destination) {
-    @is_best(source, destination, result, allowed)
+    @is_best(source, destination, result, reach)
   }
 
   claim if succeeds {
@@ -44,20 +42,19 @@ fn Pool.way_to_seize(
   }
 
   harmless = @best_way(source, destination, :ordinary)
-  if not @may_name(sacrifice, source, destination)
-      or not @may_name(second_sacrifice, source, destination) {
+  if reach is :named(a, b)
+      and not (@may_name(a, source, destination) and @may_name(b, source, destination)) {
     fail :unsuitable_tie
   }
 
   if harmless is some(way) {
     proof @is_harmless(source, destination, way)
     proof @reuses_what_is_there(source, destination, way)
-    proof @no_harm_is_least(source, destination, way, allowed)
+    proof @no_harm_is_least(source, destination, way, reach)
     return way
   }
 
-  @best_way(source, destination, :override(sacrifice, second_sacrifice))
-    else fail @shortage(source, destination)
+  @best_way(source, destination, reach) else fail @shortage(source, destination)
 }
 
 fn Pool.may_name(self, sacrifice: TieId?, source: SourceId, destination: DestinationId) -> Bool
@@ -292,14 +289,14 @@ fn Pool.contenders_to_switch(
 fn Pool.is_within_reach(self, tie: TieId, destination: DestinationId, reach: Reach) -> Bool {
   claim result
     == ((@feeds_only(tie, destination) and not @is_on_air(destination))
-      or reach == :override(none, none)
+      or reach == :any_tie
       or reach.names(tie))
 
   if @destinations_fed_by(tie) == [destination] and not @is_on_air(destination) { return true }
 
   match reach {
     :ordinary => false
-    :override(none, none) => true
-    :override(a, b) => a == tie or b == tie
+    :named(a, b) => a == tie or b == tie
+    :any_tie => true
   }
 }

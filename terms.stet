@@ -182,12 +182,20 @@ pub spec fn Pool.is_switchable(self, tie: TieId, destination: DestinationId, rea
 
   @feeds_nothing(tie)
     or (@feeds_only(tie, destination) and not @is_on_air(destination))
-    or reach == :override(none, none)
+    or reach == :any_tie
     or reach.names(tie)
 }
 
+// The override may take the ties that are named, or any tie if none is.
+pub spec fn override_reach(sacrifice: TieId?, second_sacrifice: TieId?) -> Reach {
+  match (sacrifice, second_sacrifice) {
+    (none, none) => :any_tie
+    else => :named(sacrifice, second_sacrifice)
+  }
+}
+
 pub spec fn Reach.names(self, tie: TieId) -> Bool {
-  self is :override(a, b) and (a == tie or b == tie)
+  self is :named(a, b) and (a == tie or b == tie)
 }
 
 // True if each tie that's named for sacrifice is in service, and on some way for the request.

@@ -501,7 +501,7 @@ pub restricted fn Pool.seize(
 ) -> Seizure fails Refusal {
   weakens "A destination that's on air may lose its picture."
 
-  spec allowed = Reach.override(sacrifice, second_sacrifice)
+  spec allowed = override_reach(sacrifice, second_sacrifice)
 
   // With no tie named, it doesn't matter how busy the ties are.
   claim succeeds
@@ -560,7 +560,9 @@ pub restricted fn Pool.seize(
     }
   }
 
-  way = @way_to_seize(source, destination, sacrifice, second_sacrifice)
+  names_a_tie = sacrifice is not none or second_sacrifice is not none
+  reach = if names_a_tie { Reach.named(sacrifice, second_sacrifice) } else { Reach.any_tie }
+  way = @way_to_seize(source, destination, reach)
   route = @route_by(way, source)
   lost = @blacked_out_by(way, source, destination)
   proof @lost_are_the_harm(lost, way, source, destination)
