@@ -468,7 +468,7 @@ pub fn Pool.record(edit self, source: SourceId, destination: DestinationId, thro
     fail :tie_has_another_source
   }
 
-  if through.any(tie => @needs_switching(tie, through, source) and not @is_free(tie)) {
+  if through is [first, second] and @first_tie_of(second) is some(feeder) and feeder != first {
     fail :source_has_another_tie
   }
 
