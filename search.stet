@@ -41,53 +41,60 @@ fn Pool.way_to_seize(
       and (@switches_nothing(result, source) or not @could_share_a_way(source, destination))
   }
 
-  harmless = @best_way(source, destination, :ordinary)
-  if reach is :named(a, b)
-      and not (@may_name(a, source, destination) and @may_name(b, source, destination)) {
+  (from, to) = @frames_of(source, destination)
+  if reach is :named(a, b) and not (@may_name(a, from, to) and @may_name(b, from, to)) {
     fail :unsuitable_tie
   }
 
-  if harmless is some(way) {
+  if @best_way(from, to, source, destination, :ordinary) is some(way) {
     proof @is_harmless(source, destination, way)
     proof @reuses_what_is_there(source, destination, way)
     proof @no_harm_is_least(source, destination, way, reach)
     return way
   }
 
-  @best_way(source, destination, reach) else fail @shortage(source, destination)
+  @best_way(from, to, source, destination, reach) else fail @shortage(from, to)
 }
 
-fn Pool.may_name(self, sacrifice: TieId?, source: SourceId, destination: DestinationId) -> Bool
-    fails Refusal {
+fn Pool.may_name(self, sacrifice: TieId?, from: FrameId, to: FrameId) -> Bool {
   tie = sacrifice else return true
-  @ties_for(source, destination).has(tie) and @is_in_service(tie)
+  @ties_on_ways(from, to).has(tie) and @is_in_service(tie)
 }
 
-// Returns why a request has no way that it may use.
-fn Pool.shortage(self, source: SourceId, destination: DestinationId) -> Refusal fails Refusal {
-  proved require @sources.has(source) and @destinations.has(destination)
-  proved require not @can_route(source, destination)
-  claim succeeds and @is_true_reason(result, source, destination, :ordinary)
-  claim succeeds and result is :frames_not_joined | :no_free_tie
+// Returns the refusal for a request between these frames that has no way that it may use.
+fn Pool.shortage(self, from: FrameId, to: FrameId) -> Refusal {
+  claim result is :frames_not_joined | :no_free_tie
+  claim every source: SourceId {
+    every destination: DestinationId {
+      if @are_in(source, destination, from, to) and not @can_route(source, destination) {
+        @is_true_reason(result, source, destination, :ordinary)
+      }
+    }
+  } by {
+    if not @can_route(source, destination) { @joined_by_ties(source, destination) }
+  }
 
-  proof @joined_by_ties(source, destination)
-  if @ties_for(source, destination).is_empty() { :frames_not_joined } else { :no_free_tie }
+  if @ties_on_ways(from, to).is_empty() { :frames_not_joined } else { :no_free_tie }
 }
 
 // Returns the way that a request should take, or none if there's none that it may use.
-fn Pool.best_way(self, source: SourceId, destination: DestinationId, reach: Reach) -> List<TieId>?
-    fails Refusal {
-  claim succeeds == (@sources.has(source) and @destinations.has(destination))
-  claim if fails refusal { @is_true_reason(refusal, source, destination, reach) }
-  claim if succeeds and result is none {
+fn Pool.best_way(
+  self,
+  from: FrameId,
+  to: FrameId,
+  source: SourceId,
+  destination: DestinationId,
+  reach: Reach,
+) -> List<TieId>? {
+  proved require @are_in(source, destination, from, to)
+  claim if result is none {
     every way: List<TieId> { not @is_open(source, destination, way, reach) }
   }
 
-  claim if succeeds and result is some(way) {
+  claim if result is some(way) {
     @is_best(source, destination, way, reach) and @is_thrifty(way, source)
   }
 
-  (from, to) = @frames_of(source, destination)
   if from == to { return [] }
   if @source_at(destination) == source { return @ties_feeding(destination) }
 

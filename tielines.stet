@@ -317,18 +317,7 @@ pub fn Pool.ties_for(self, source: SourceId, destination: DestinationId) -> List
   }
 
   (from, to) = @frames_of(source, destination)
-  if from == to { return [] }
-
-  proof @ties_on_ways(source, destination, from, to)
-  @ties.ids().filter(tie => {
-    // `at` would leave a guard, which a caller's `must not panic` rejects.
-    ends = @ties.get(tie) else return false
-    if ends.from == from {
-      ends.to == to or not @ties_between(ends.to, to).is_empty()
-    } else {
-      ends.to == to and not @ties_between(from, ends.from).is_empty()
-    }
-  })
+  @ties_on_ways(from, to)
 }
 
 // Changing the routes
@@ -397,7 +386,8 @@ pub fn Pool.route(edit self, source: SourceId, destination: DestinationId) -> Ro
   // Nobody else's picture is touched.
   claim every other: DestinationId { other == destination or @is_undisturbed(other, old self) }
 
-  way = @best_way(source, destination, :ordinary) else fail @shortage(source, destination)
+  (from, to) = @frames_of(source, destination)
+  way = @best_way(from, to, source, destination, :ordinary) else fail @shortage(from, to)
   proof @is_harmless(source, destination, way)
   proof @reuses_what_is_there(source, destination, way)
   route = @route_by(way, source)

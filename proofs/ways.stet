@@ -1,7 +1,8 @@
 // Which ties are on a way, and so whether a refusal may say that two frames aren't joined.
 part of tielines
 
-proof fn Pool.ties_on_ways(
+// A tie's two ends, and the ties that meet them, tell whether it's on a way.
+proof fn Pool.ends_tell_ways(
   self,
   source: SourceId,
   destination: DestinationId,
