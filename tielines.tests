@@ -1,5 +1,4 @@
-// Returns an id that no pool in these tests gives out.
-fn unknown<T>() -> Id<T> { Id.from_number<T>(999) }
+import ./tests/helpers/plants { NumberedPlant, unknown }
 
 test "equipment is found by the id that it was given" {
   var pool = Pool.new()
@@ -27,36 +26,14 @@ test "equipment has to be in a known frame, and a tie has to join two" {
   expect pool.sources.size() == 0 and pool.destinations.size() == 0 and pool.ties.size() == 0
 }
 
-// A studio with three cameras, whose ties run to a control room with four monitors and a player.
-data Plant {
-  pool: Pool,
-  studio: FrameId,
-  control: FrameId,
-  cameras: List<SourceId>,
-  player: SourceId,
-  monitors: List<DestinationId>,
-  ties: List<TieId>,
-}
-
-fn plant_with_ties(count: Size) -> Plant {
-  var pool = Pool.new()
-  studio = pool.add_frame("Studio")
-  control = pool.add_frame("Control")
-  cameras = List.filled_by(3, n => pool.add_source("CAM {n}", studio))
-  player = pool.add_source("VTR", control)
-  monitors = List.filled_by(4, n => pool.add_destination("MON {n}", control))
-  ties = List.filled_by(count, n => pool.add_tie("TIE {n}", studio, control))
-  Plant { pool, studio, control, cameras, player, monitors, ties }
-}
-
 test "a source in the destination's own frame needs no tie" {
-  var Plant { pool, player, monitors, .. } = plant_with_ties(0)
+  var NumberedPlant { pool, player, monitors, .. } = NumberedPlant.with_ties(0)
   expect pool.route(player, monitors[0]) == []
   expect pool.source_at(monitors[0]) == player and pool.ties_feeding(monitors[0]) == []
 }
 
 test "a tie that carries the source is reused, even if an earlier one is free" {
-  var Plant { pool, cameras, monitors, ties, .. } = plant_with_ties(2)
+  var NumberedPlant { pool, cameras, monitors, ties, .. } = NumberedPlant.with_ties(2)
   expect pool.route(cameras[0], monitors[0]) == [:fresh(ties[0])]
   expect pool.route(cameras[1], monitors[1]) == [:fresh(ties[1])]
   pool.release(monitors[0])
@@ -67,7 +44,7 @@ test "a tie that carries the source is reused, even if an earlier one is free" {
 }
 
 test "a tie is freed when its last destination lets go, however often each one asked" {
-  var Plant { pool, cameras, monitors, ties, .. } = plant_with_ties(1)
+  var NumberedPlant { pool, cameras, monitors, ties, .. } = NumberedPlant.with_ties(1)
   for n in [0, 1, 1] { _ = pool.route(cameras[0], monitors[n]) }
 
   pool.release(monitors[0])
@@ -80,7 +57,7 @@ test "a tie is freed when its last destination lets go, however often each one a
 }
 
 test "a destination that changes source lets go of its old tie" {
-  var Plant { pool, cameras, player, monitors, ties, .. } = plant_with_ties(2)
+  var NumberedPlant { pool, cameras, player, monitors, ties, .. } = NumberedPlant.with_ties(2)
   _ = pool.route(cameras[0], monitors[0])
 
   expect pool.route(cameras[1], monitors[0]) == [:fresh(ties[1])]
@@ -90,7 +67,7 @@ test "a destination that changes source lets go of its old tie" {
 }
 
 test "with no free tie a request fails, and the destination keeps its picture" {
-  var Plant { pool, cameras, monitors, ties, .. } = plant_with_ties(1)
+  var NumberedPlant { pool, cameras, monitors, ties, .. } = NumberedPlant.with_ties(1)
   for n in [0, 1] { _ = pool.route(cameras[0], monitors[n]) }
 
   expect pool.route(cameras[1], monitors[0]) fails :no_free_tie
@@ -98,7 +75,7 @@ test "with no free tie a request fails, and the destination keeps its picture" {
 }
 
 test "with no free tie, a destination switches the tie that it has to itself only while off air" {
-  var Plant { pool, cameras, monitors, ties, .. } = plant_with_ties(1)
+  var NumberedPlant { pool, cameras, monitors, ties, .. } = NumberedPlant.with_ties(1)
   _ = pool.route(cameras[0], monitors[0])
 
   pool.set_on_air(monitors[0], true)
@@ -111,7 +88,7 @@ test "with no free tie, a destination switches the tie that it has to itself onl
 }
 
 test "a destination can't switch its own tie to a source in a third frame" {
-  var Plant { pool, control, cameras, monitors, .. } = plant_with_ties(1)
+  var NumberedPlant { pool, control, cameras, monitors, .. } = NumberedPlant.with_ties(1)
   truck = pool.add_frame("Truck")
   near = pool.add_source("OB 1", truck)
   far = pool.add_source("OB 2", truck)
@@ -123,7 +100,7 @@ test "a destination can't switch its own tie to a source in a third frame" {
 }
 
 test "an on-air destination may change source by a free tie, or let go, and keeps its mark" {
-  var Plant { pool, cameras, monitors, ties, .. } = plant_with_ties(2)
+  var NumberedPlant { pool, cameras, monitors, ties, .. } = NumberedPlant.with_ties(2)
   pool.set_on_air(monitors[0], true)
   _ = pool.route(cameras[0], monitors[0])
 
@@ -133,7 +110,7 @@ test "an on-air destination may change source by a free tie, or let go, and keep
 }
 
 test "a tie runs one way, and serves only the frame that it reaches" {
-  var Plant { pool, studio, cameras, player, monitors, .. } = plant_with_ties(2)
+  var NumberedPlant { pool, studio, cameras, player, monitors, .. } = NumberedPlant.with_ties(2)
   floor_monitor = pool.add_destination("FLOOR", studio)
   expect pool.route(player, floor_monitor) fails :frames_not_joined
 
@@ -147,7 +124,7 @@ test "a tie runs one way, and serves only the frame that it reaches" {
 }
 
 test "two frames may have any number of ties, and one more helps at once when all are busy" {
-  var Plant { pool, studio, control, .. } = plant_with_ties(0)
+  var NumberedPlant { pool, studio, control, .. } = NumberedPlant.with_ties(0)
   for n in 0..300 {
     camera = pool.add_source("CAM", studio)
     monitor = pool.add_destination("MON", control)
@@ -159,7 +136,7 @@ test "two frames may have any number of ties, and one more helps at once when al
 }
 
 test "the override takes an on-air tie, and returns everyone who lost a picture" {
-  var Plant { pool, cameras, monitors, ties, .. } = plant_with_ties(1)
+  var NumberedPlant { pool, cameras, monitors, ties, .. } = NumberedPlant.with_ties(1)
   for n in [0, 1, 2] { _ = pool.route(cameras[0], monitors[n]) }
   pool.set_on_air(monitors[0], true)
 
@@ -173,7 +150,7 @@ test "the override takes an on-air tie, and returns everyone who lost a picture"
 }
 
 test "the override blacks nobody out if an ordinary request would do, even when it names a tie" {
-  var Plant { pool, cameras, player, monitors, ties, .. } = plant_with_ties(2)
+  var NumberedPlant { pool, cameras, player, monitors, ties, .. } = NumberedPlant.with_ties(2)
   _ = pool.route(cameras[0], monitors[0])
 
   expect pool.seize(cameras[1], monitors[1], ties[0])
@@ -184,7 +161,7 @@ test "the override blacks nobody out if an ordinary request would do, even when 
 }
 
 test "the override spares the air first, and then the most destinations, unless it names a tie" {
-  var Plant { pool, cameras, monitors, ties, .. } = plant_with_ties(2)
+  var NumberedPlant { pool, cameras, monitors, ties, .. } = NumberedPlant.with_ties(2)
   for n in [0, 1] { _ = pool.route(cameras[0], monitors[n]) }
   _ = pool.route(cameras[1], monitors[2])
 
@@ -195,7 +172,7 @@ test "the override spares the air first, and then the most destinations, unless 
 }
 
 test "the override blacks out one on-air destination and two others, sooner than two on air" {
-  var Plant { pool, control, cameras, monitors, ties, .. } = plant_with_ties(2)
+  var NumberedPlant { pool, control, cameras, monitors, ties, .. } = NumberedPlant.with_ties(2)
   pair = [monitors[0], monitors[1]]
   trio = [monitors[2], monitors[3], pool.add_destination("MON 4", control)]
   for on_air in [pair[0], pair[1], trio[0]] { pool.set_on_air(on_air, true) }
@@ -211,7 +188,7 @@ test "the override blacks out one on-air destination and two others, sooner than
 }
 
 test "the override switches an on-air destination's own tie, at nobody else's cost" {
-  var Plant { pool, cameras, monitors, ties, .. } = plant_with_ties(2)
+  var NumberedPlant { pool, cameras, monitors, ties, .. } = NumberedPlant.with_ties(2)
   for n in [0, 1] { _ = pool.route(cameras[n], monitors[n]) }
   pool.set_on_air(monitors[1], true)
 
@@ -219,7 +196,7 @@ test "the override switches an on-air destination's own tie, at nobody else's co
 }
 
 test "the override can't use a tie that doesn't join the two frames" {
-  var Plant { pool, studio, control, cameras, monitors, .. } = plant_with_ties(0)
+  var NumberedPlant { pool, studio, control, cameras, monitors, .. } = NumberedPlant.with_ties(0)
   return_tie = pool.add_tie("RETURN", control, studio)
   expect pool.seize(cameras[0], monitors[0]) fails :frames_not_joined
 
@@ -229,7 +206,7 @@ test "the override can't use a tie that doesn't join the two frames" {
 }
 
 test "an unknown id is refused, and is linked to nothing" {
-  var Plant { pool, cameras, monitors, .. } = plant_with_ties(1)
+  var NumberedPlant { pool, cameras, monitors, .. } = NumberedPlant.with_ties(1)
   expect pool.route(unknown(), monitors[0]) fails :unknown_source
   expect pool.route(cameras[0], unknown()) fails :unknown_destination
   expect pool.seize(unknown(), monitors[0]) fails :unknown_source

@@ -1,58 +1,10 @@
 // Routes that pass through a third frame.
-import idmap { Id }
-import tielines { Destination, DestinationId, FrameId, Pool, Seizure, Source, SourceId, Tie, TieId }
-
-// UP 1 and UP 2 run from Studio to Hub, and DOWN 1 and DOWN 2 from Hub to Control. Every source but
-// BARS is in Studio, and every destination but REC is in Control. Those two are in Hub, and PROGRAM
-// is on air.
-pub data Plant {
-  pool: Pool,
-  studio: FrameId,
-  hub: FrameId,
-  control: FrameId,
-  up_1: TieId,
-  up_2: TieId,
-  down_1: TieId,
-  down_2: TieId,
-  cam_4: SourceId,
-  news: SourceId,
-  clock: SourceId,
-  bars: SourceId,
-  rec: DestinationId,
-  program: DestinationId,
-  mon_1: DestinationId,
-  mon_2: DestinationId,
-}
-
-pub fn Plant.new() -> Plant {
-  var pool = Pool.new()
-  studio = pool.add_frame("Studio")
-  hub = pool.add_frame("Hub")
-  control = pool.add_frame("Control")
-  program = pool.add_destination("PROGRAM", control)
-  pool.set_on_air(program, true)
-  Plant {
-    studio,
-    hub,
-    control,
-    up_1: pool.add_tie("UP 1", from: studio, to: hub),
-    up_2: pool.add_tie("UP 2", from: studio, to: hub),
-    down_1: pool.add_tie("DOWN 1", from: hub, to: control),
-    down_2: pool.add_tie("DOWN 2", from: hub, to: control),
-    cam_4: pool.add_source("CAM 4", studio),
-    news: pool.add_source("NEWS", studio),
-    clock: pool.add_source("CLOCK", studio),
-    bars: pool.add_source("BARS", hub),
-    rec: pool.add_destination("REC", hub),
-    program,
-    mon_1: pool.add_destination("MON 1", control),
-    mon_2: pool.add_destination("MON 2", control),
-    pool,
-  }
-}
+import tielines { DestinationId, Seizure, Tie, TieId }
+import ./helpers/plants { HubPlant, unknown }
 
 test "a record's ties have to form a way, and agree with what the ties carry" {
-  var Plant { pool, up_1, up_2, down_1, down_2, cam_4, news, rec, program, mon_1, .. } = Plant.new()
+  var HubPlant { pool, up_1, up_2, down_1, down_2, cam_4, news, rec, program, mon_1, .. } =
+    HubPlant.new()
   pool.record(cam_4, program, [up_2, down_1])
   expect pool.ties_feeding(program) == [up_2, down_1]
 
@@ -70,32 +22,31 @@ test "a record's ties have to form a way, and agree with what the ties carry" {
 }
 
 test "a first tie's other source is reported before a second tie's other feeder" {
-  var Plant { pool, up_1, up_2, down_1, cam_4, news, rec, program, mon_1, .. } = Plant.new()
+  var HubPlant { pool, up_1, up_2, down_1, cam_4, news, rec, program, mon_1, .. } = HubPlant.new()
   pool.record(cam_4, program, [up_1, down_1])
   pool.record(news, rec, [up_2])
   expect pool.record(cam_4, mon_1, [up_2, down_1]) fails :tie_has_another_source
 }
 
 test "a record can't name three ties, an unknown one, or two that come back to its frame" {
-  var Plant { pool, hub, control, up_1, down_1, cam_4, bars, rec, mon_1, .. } = Plant.new()
+  var HubPlant { pool, hub, control, up_1, down_1, cam_4, bars, rec, mon_1, .. } = HubPlant.new()
   back = pool.add_tie("BACK", from: control, to: hub)
   expect pool.record(cam_4, rec, [up_1, down_1, back]) fails :unsuitable_tie
   expect pool.record(bars, rec, [down_1, back]) fails :unsuitable_tie
 
-  unknown = Id.from_number<Tie>(999)
-  expect pool.record(cam_4, mon_1, [unknown, down_1]) fails :unsuitable_tie
-  expect pool.record(cam_4, mon_1, [up_1, unknown]) fails :unsuitable_tie
+  expect pool.record(cam_4, mon_1, [unknown<Tie>(), down_1]) fails :unsuitable_tie
+  expect pool.record(cam_4, mon_1, [up_1, unknown<Tie>()]) fails :unsuitable_tie
 }
 
 test "a second tie's other source is reported, whichever first tie is named" {
-  var Plant { pool, up_1, up_2, down_1, cam_4, bars, rec, program, mon_1, .. } = Plant.new()
+  var HubPlant { pool, up_1, up_2, down_1, cam_4, bars, rec, program, mon_1, .. } = HubPlant.new()
   pool.record(cam_4, rec, [up_1])
   pool.record(bars, program, [down_1])
   expect pool.record(cam_4, mon_1, [up_2, down_1]) fails :tie_has_another_source
 }
 
 test "both ties are shared, and each is freed when its last destination lets go, near or far" {
-  var Plant { pool, up_1, down_1, cam_4, rec, program, mon_1, mon_2, .. } = Plant.new()
+  var HubPlant { pool, up_1, down_1, cam_4, rec, program, mon_1, mon_2, .. } = HubPlant.new()
   expect pool.route(cam_4, program) == [:fresh(up_1), :fresh(down_1)]
   expect pool.route(cam_4, mon_1) == [:reused(up_1), :reused(down_1)]
   expect pool.route(cam_4, rec) == [:reused(up_1)]
@@ -109,7 +60,7 @@ test "both ties are shared, and each is freed when its last destination lets go,
 }
 
 test "a first tie is protected by a far destination, which may switch both of its own off air" {
-  var Plant { pool, up_2, down_2, cam_4, news, clock, rec, program, mon_1, .. } = Plant.new()
+  var HubPlant { pool, up_2, down_2, cam_4, news, clock, rec, program, mon_1, .. } = HubPlant.new()
   for destination in [rec, program] { _ = pool.route(cam_4, destination) }
   expect pool.route(news, mon_1) == [:fresh(up_2), :fresh(down_2)]
   expect pool.route(clock, rec) fails :no_free_tie
@@ -120,7 +71,7 @@ test "a first tie is protected by a far destination, which may switch both of it
 }
 
 test "a request switches the fewest ties, and then takes the shorter way, but moves nobody" {
-  var Plant {
+  var HubPlant {
     pool,
     studio,
     control,
@@ -134,7 +85,7 @@ test "a request switches the fewest ties, and then takes the shorter way, but mo
     mon_1,
     mon_2,
     ..,
-  } = Plant.new()
+  } = HubPlant.new()
 
   direct = pool.add_tie("DIRECT", from: studio, to: control)
   expect pool.route(news, rec) == [:fresh(up_1)]
@@ -151,7 +102,7 @@ test "a request switches the fewest ties, and then takes the shorter way, but mo
 }
 
 test "off air, a destination switches its own direct tie sooner than two free ones" {
-  var Plant { pool, studio, control, up_1, down_1, cam_4, news, mon_1, .. } = Plant.new()
+  var HubPlant { pool, studio, control, up_1, down_1, cam_4, news, mon_1, .. } = HubPlant.new()
   direct = pool.add_tie("DIRECT", from: studio, to: control)
   _ = pool.route(cam_4, mon_1)
   expect pool.route(news, mon_1) == [:fresh(direct)]
@@ -161,8 +112,8 @@ test "off air, a destination switches its own direct tie sooner than two free on
 }
 
 test "between two hubs, a request spares a tie in use, and then takes the earliest first tie" {
-  var Plant { pool, studio, hub, control, cam_4, news, clock, rec, program, mon_1, mon_2, .. } =
-    Plant.new()
+  var HubPlant { pool, studio, hub, control, cam_4, news, clock, rec, program, mon_1, mon_2, .. } =
+    HubPlant.new()
   _ = pool.route(cam_4, program)
   _ = pool.route(news, mon_1)
 
@@ -180,7 +131,8 @@ test "between two hubs, a request spares a tie in use, and then takes the earlie
 }
 
 test "a route never takes three ties" {
-  var Plant { pool, control, up_1, up_2, down_1, down_2, cam_4, bars, program, .. } = Plant.new()
+  var HubPlant { pool, control, up_1, up_2, down_1, down_2, cam_4, bars, program, .. } =
+    HubPlant.new()
   truck = pool.add_frame("Truck")
   tx = pool.add_destination("TX", truck)
   out = pool.add_tie("OUT", from: control, to: truck)
@@ -192,7 +144,7 @@ test "a route never takes three ties" {
 }
 
 test "a request gets its whole way or nothing, and the override takes just the tie that it lacks" {
-  var Plant { pool, up_2, down_2, cam_4, news, bars, program, mon_1, mon_2, .. } = Plant.new()
+  var HubPlant { pool, up_2, down_2, cam_4, news, bars, program, mon_1, mon_2, .. } = HubPlant.new()
   _ = pool.route(cam_4, program)
   expect pool.route(bars, mon_1) == [:fresh(down_2)]
   expect pool.route(news, mon_2) fails :no_free_tie
@@ -200,16 +152,9 @@ test "a request gets its whole way or nothing, and the override takes just the t
   expect pool.seize(news, mon_2) == Seizure { route: [:fresh(up_2), :fresh(down_2)], lost: [mon_1] }
 }
 
-// CAM 4 is on PROGRAM by UP 1 and DOWN 1, and NEWS is on MON 1 by UP 2 and DOWN 2.
-pub fn Plant.busy() -> Plant {
-  var plant = Plant.new()
-  _ = plant.pool.route(plant.cam_4, plant.program)
-  _ = plant.pool.route(plant.news, plant.mon_1)
-  plant
-}
-
 test "seizing a first tie blacks out its far destinations, and frees their second tie" {
-  var Plant { pool, up_1, up_2, down_1, down_2, clock, rec, program, mon_1, .. } = Plant.busy()
+  var HubPlant { pool, up_1, up_2, down_1, down_2, clock, rec, program, mon_1, .. } =
+    HubPlant.busy()
   expect pool.seize(clock, rec, down_1) fails :unsuitable_tie
   expect pool.seize(clock, rec, up_1, down_1) fails :unsuitable_tie
 
@@ -220,13 +165,13 @@ test "seizing a first tie blacks out its far destinations, and frees their secon
 }
 
 test "a destination on both seized ties is returned once" {
-  var Plant { pool, up_2, down_2, clock, mon_1, mon_2, .. } = Plant.busy()
+  var HubPlant { pool, up_2, down_2, clock, mon_1, mon_2, .. } = HubPlant.busy()
   expect pool.seize(clock, mon_2)
     == Seizure { route: [:fresh(up_2), :fresh(down_2)], lost: [mon_1] }
 }
 
 test "the ties that are named have to be enough, and may be named in either order" {
-  var Plant { pool, up_1, up_2, down_1, clock, program, mon_2, .. } = Plant.busy()
+  var HubPlant { pool, up_1, up_2, down_1, clock, program, mon_2, .. } = HubPlant.busy()
   expect pool.seize(clock, mon_2, up_1) fails :no_free_tie
   expect pool.seize(clock, mon_2, up_1, each(up_1, up_2)) fails :no_free_tie
 
@@ -236,13 +181,13 @@ test "the ties that are named have to be enough, and may be named in either orde
 }
 
 test "of two named ties, the override takes only the less harmful if one is enough" {
-  var Plant { pool, up_1, up_2, clock, rec, mon_1, .. } = Plant.busy()
+  var HubPlant { pool, up_1, up_2, clock, rec, mon_1, .. } = HubPlant.busy()
   expect pool.seize(clock, rec, up_1, up_2) == Seizure { route: [:fresh(up_2)], lost: [mon_1] }
 }
 
 test "the override takes an earlier tie that it blacks out anyway, sooner than its own" {
-  var Plant { pool, up_1, down_1, down_2, cam_4, news, clock, bars, rec, mon_1, mon_2, .. } =
-    Plant.new()
+  var HubPlant { pool, up_1, down_1, down_2, cam_4, news, clock, bars, rec, mon_1, mon_2, .. } =
+    HubPlant.new()
   pool.set_on_air(rec, true)
   _ = pool.route(cam_4, mon_1)
   _ = pool.route(news, rec)
@@ -252,8 +197,21 @@ test "the override takes an earlier tie that it blacks out anyway, sooner than i
 }
 
 test "the override counts a destination on both ties once, and so spares a direct tie with two" {
-  var Plant { pool, studio, control, up_2, down_2, cam_4, news, clock, program, mon_1, mon_2, .. } =
-    Plant.new()
+  var HubPlant {
+    pool,
+    studio,
+    control,
+    up_2,
+    down_2,
+    cam_4,
+    news,
+    clock,
+    program,
+    mon_1,
+    mon_2,
+    ..,
+  } = HubPlant.new()
+
   _ = pool.add_tie("DIRECT", from: studio, to: control)
   vtr = pool.add_source("VTR", studio)
   mon_3 = pool.add_destination("MON 3", control)
@@ -266,8 +224,8 @@ test "the override counts a destination on both ties once, and so spares a direc
 }
 
 test "a lost destination stays dark and keeps its mark, until it's routed again" {
-  var Plant { pool, up_1, up_2, down_1, down_2, cam_4, news, clock, rec, program, mon_1, .. } =
-    Plant.busy()
+  var HubPlant { pool, up_1, up_2, down_1, down_2, cam_4, news, clock, rec, program, mon_1, .. } =
+    HubPlant.busy()
   expect pool.seize(clock, rec, up_1).lost == [program]
   pool.release(rec)
   expect pool.is_free(up_1) and pool.is_free(down_1)
@@ -280,8 +238,8 @@ test "a lost destination stays dark and keeps its mark, until it's routed again"
 }
 
 test "an on-air destination changes source only by spare ties, and frees its old ones" {
-  var Plant { pool, up_1, up_2, down_1, down_2, cam_4, news, clock, bars, program, mon_1, .. } =
-    Plant.new()
+  var HubPlant { pool, up_1, up_2, down_1, down_2, cam_4, news, clock, bars, program, mon_1, .. } =
+    HubPlant.new()
   _ = pool.route(cam_4, program)
   expect pool.route(news, program) == [:fresh(up_2), :fresh(down_2)]
   expect pool.route(clock, mon_1) == [:fresh(up_1), :fresh(down_1)]
@@ -291,10 +249,9 @@ test "an on-air destination changes source only by spare ties, and frees its old
 }
 
 test "the override reports an unknown source, then destination, then an unsuitable tie" {
-  var Plant { pool, up_1, cam_4, bars, rec, .. } = Plant.new()
-  (nowhere, unknown) = (Id.from_number<Destination>(999), Id.from_number<Tie>(999))
-  expect pool.seize(Id.from_number<Source>(999), nowhere, unknown) fails :unknown_source
-  expect pool.seize(cam_4, nowhere, unknown) fails :unknown_destination
+  var HubPlant { pool, up_1, cam_4, bars, rec, .. } = HubPlant.new()
+  expect pool.seize(unknown(), unknown(), unknown<Tie>()) fails :unknown_source
+  expect pool.seize(cam_4, unknown(), unknown<Tie>()) fails :unknown_destination
   expect pool.seize(bars, rec, up_1) fails :unsuitable_tie
 
   tx = pool.add_destination("TX", pool.add_frame("Truck"))
@@ -304,8 +261,21 @@ test "the override reports an unknown source, then destination, then an unsuitab
 }
 
 test "the ties for a route are those on a whole way, in the order they were added" {
-  var Plant { pool, studio, control, up_1, up_2, down_1, down_2, cam_4, bars, rec, program, .. } =
-    Plant.new()
+  var HubPlant {
+    pool,
+    studio,
+    control,
+    up_1,
+    up_2,
+    down_1,
+    down_2,
+    cam_4,
+    bars,
+    rec,
+    program,
+    ..,
+  } = HubPlant.new()
+
   expect pool.ties_for(bars, rec) == []
 
   truck = pool.add_frame("Truck")

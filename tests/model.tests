@@ -5,6 +5,7 @@ import idmap { Id }
 import random
 import tielines { DestinationId, FrameId, Leg, Pool, Refusal, Route, SourceId, TieId }
 import ./frames { Crosspoints }
+import ./helpers/plants { unknown }
 
 // Each kind of equipment is numbered as it's added. A number past the last is an unknown id.
 type Step =
@@ -267,7 +268,7 @@ fn number_of<T: Equal>(ids: [T], id: T) -> Size {
   ids.find(id) else panic("the pool made up an id")
 }
 
-fn id_of<T>(ids: [Id<T>], number: Size) -> Id<T> { ids.get(number) else Id.from_number<T>(999_999) }
+fn id_of<T>(ids: [Id<T>], number: Size) -> Id<T> { ids.get(number) else unknown() }
 
 // Takes the steps in both, starting with no equipment, and compares the two after each.
 fn expect_agreement(steps: [Step]) {

@@ -1,9 +1,10 @@
-// Frames that were patched by hand, and have one source on two ties, in the plant of hub.tests.
+// Frames that were patched by hand, and have one source on two ties, in the hub plant.
 import tielines { Seizure }
-import ./hub { Plant }
+import ./helpers/plants { HubPlant }
 
 test "a source is recorded on two ways, in either order, and the air's is protected" {
-  var Plant { pool, up_1, up_2, down_1, down_2, cam_4, news, rec, program, mon_1, .. } = Plant.new()
+  var HubPlant { pool, up_1, up_2, down_1, down_2, cam_4, news, rec, program, mon_1, .. } =
+    HubPlant.new()
   live = [(mon_1, [up_1, down_1]), (program, [up_2, down_2])]
   for n in each([0, 1], [1, 0]) {
     (destination, through) = live[n]
@@ -16,7 +17,7 @@ test "a source is recorded on two ways, in either order, and the air's is protec
 }
 
 test "two sources are each recorded on two ties, and asking again switches nothing" {
-  var Plant {
+  var HubPlant {
     pool,
     studio,
     hub,
@@ -30,7 +31,7 @@ test "two sources are each recorded on two ties, and asking again switches nothi
     program,
     mon_1,
     ..,
-  } = Plant.new()
+  } = HubPlant.new()
 
   up_3 = pool.add_tie("UP 3", from: studio, to: hub)
   up_4 = pool.add_tie("UP 4", from: studio, to: hub)
@@ -45,7 +46,8 @@ test "two sources are each recorded on two ties, and asking again switches nothi
 }
 
 test "a second tie is shared only along with the first tie that feeds it" {
-  var Plant { pool, up_1, up_2, down_1, down_2, cam_4, program, mon_1, mon_2, .. } = Plant.new()
+  var HubPlant { pool, up_1, up_2, down_1, down_2, cam_4, program, mon_1, mon_2, .. } =
+    HubPlant.new()
   expect pool.record(cam_4, program, [up_2, down_1]) succeeds
   expect pool.record(cam_4, mon_1, [up_1, down_2]) succeeds
 
@@ -54,8 +56,8 @@ test "a second tie is shared only along with the first tie that feeds it" {
 }
 
 test "only the override switches a second tie to another first tie, though both have the source" {
-  var Plant { pool, up_1, up_2, down_1, down_2, cam_4, bars, rec, program, mon_1, mon_2, .. } =
-    Plant.new()
+  var HubPlant { pool, up_1, up_2, down_1, down_2, cam_4, bars, rec, program, mon_1, mon_2, .. } =
+    HubPlant.new()
   pool.record(cam_4, mon_1, [up_1, down_1])
   pool.record(cam_4, rec, [up_2])
   pool.record(bars, program, [down_2])

@@ -1,11 +1,10 @@
-// README.md's steps, which callers copy. The plant is that of hub.tests.
-import idmap { Id }
+// README.md's steps, which callers copy.
 import random
 import system { FakeStdout }
-import tielines { Destination, DestinationId, Pool, Refusal, Seizure, Tie, TieId }
+import tielines { DestinationId, Pool, Refusal, Seizure, Tie, TieId }
 import ../demo/steps { LiveRoute, move_off, take_up }
 import ./frames { Crosspoints, Input }
-import ./hub { Plant }
+import ./helpers/plants { HubPlant, unknown }
 
 with Console = FakeStdout.new()
 
@@ -19,7 +18,7 @@ test "README.md has the very steps that are tested" {
 }
 
 test "after a restart, a live route of three ties keeps them" {
-  var Plant { pool, control, up_1, up_2, down_1, cam_4, news, rec, .. } = Plant.new()
+  var HubPlant { pool, control, up_1, up_2, down_1, cam_4, news, rec, .. } = HubPlant.new()
   truck = pool.add_frame("Truck")
   tx = pool.add_destination("TX", truck)
   out = pool.add_tie("OUT", from: control, to: truck)
@@ -33,10 +32,9 @@ test "after a restart, a live route of three ties keeps them" {
 }
 
 test "after a restart, an unknown id doesn't keep the steps from the other ties and routes" {
-  var Plant { pool, up_1, up_2, down_1, cam_4, news, rec, .. } = Plant.new()
-  (nowhere, unknown) = (Id.from_number<Destination>(999), Id.from_number<Tie>(999))
+  var HubPlant { pool, up_1, up_2, down_1, cam_4, news, rec, .. } = HubPlant.new()
   take_up(edit pool, [
-    LiveRoute { source: cam_4, destination: nowhere, ties: [up_1, unknown, down_1] },
+    LiveRoute { source: cam_4, destination: unknown(), ties: [up_1, unknown<Tie>(), down_1] },
     LiveRoute { source: news, destination: rec, ties: [up_2] },
   ])
 
@@ -45,7 +43,7 @@ test "after a restart, an unknown id doesn't keep the steps from the other ties 
 }
 
 test "after a restart, a refused record's ties stay out of service when a route on them lets go" {
-  var Plant {
+  var HubPlant {
     pool,
     control,
     up_1,
@@ -59,7 +57,7 @@ test "after a restart, a refused record's ties stay out of service when a route 
     mon_1,
     mon_2,
     ..,
-  } = Plant.new()
+  } = HubPlant.new()
 
   truck = pool.add_frame("Truck")
   tx = pool.add_destination("TX", truck)
@@ -80,7 +78,7 @@ test "after a restart, a refused record's ties stay out of service when a route 
 }
 
 test "off a bad cable, the air is left dark and reported if it has no spare way" {
-  var Plant { pool, up_1, up_2, down_1, down_2, program, mon_1, .. } = Plant.busy()
+  var HubPlant { pool, up_1, up_2, down_1, down_2, program, mon_1, .. } = HubPlant.busy()
   move_off(edit pool, down_1)
   expect Console.out.utf8_lossy()
     == "Switch PROGRAM away\nPROGRAM is left dark: {Refusal.no_free_tie}\n"
@@ -92,16 +90,16 @@ test "off a bad cable, the air is left dark and reported if it has no spare way"
 }
 
 test "the steps for a bad cable only mark a free tie, and refuse an unknown one" {
-  var Plant { pool, up_1, .. } = Plant.new()
+  var HubPlant { pool, up_1, .. } = HubPlant.new()
   expect move_off(edit pool, up_1) succeeds
   expect not pool.is_in_service(up_1)
 
-  expect move_off(edit pool, Id.from_number<Tie>(999)) fails :unknown_tie
+  expect move_off(edit pool, unknown()) fails :unknown_tie
   expect Console.out.is_empty()
 }
 
 test "off a bad cable, the air gets its spare way though another destination has none" {
-  var Plant { pool, studio, hub, control, up_1, cam_4, news, rec, program, .. } = Plant.new()
+  var HubPlant { pool, studio, hub, control, up_1, cam_4, news, rec, program, .. } = HubPlant.new()
   for destination in [rec, program] { _ = pool.route(cam_4, destination) }
   direct = pool.add_tie("DIRECT", from: studio, to: control)
   _ = pool.route(news, pool.add_destination("REC 2", hub))
@@ -121,7 +119,7 @@ fn left_dark() -> List<Text> {
 }
 
 test "off a bad second tie, the air gets a whole new way if its first tie is bad too" {
-  var Plant { pool, up_1, up_2, down_1, down_2, cam_4, rec, program, .. } = Plant.new()
+  var HubPlant { pool, up_1, up_2, down_1, down_2, cam_4, rec, program, .. } = HubPlant.new()
   for destination in [rec, program] { _ = pool.route(cam_4, destination) }
   pool.set_in_service(up_1, false)
 

@@ -1,45 +1,10 @@
 // Recording the routes that were live before a restart.
-import idmap { Id }
-import tielines { DestinationId, Pool, Seizure, SourceId, Tie, TieId }
-
-// TIE 1 and TIE 2 run from Studio to Control, and BACK runs the other way. Every source but BARS is
-// in Studio, every destination is in Control, and PROGRAM is on air.
-data Plant {
-  pool: Pool,
-  tie_1: TieId,
-  tie_2: TieId,
-  back: TieId,
-  cam_4: SourceId,
-  news: SourceId,
-  clock: SourceId,
-  bars: SourceId,
-  program: DestinationId,
-  mon_1: DestinationId,
-  mon_2: DestinationId,
-}
-
-fn Plant.new() -> Plant {
-  var pool = Pool.new()
-  studio = pool.add_frame("Studio")
-  control = pool.add_frame("Control")
-  tie_1 = pool.add_tie("TIE 1", from: studio, to: control)
-  tie_2 = pool.add_tie("TIE 2", from: studio, to: control)
-  back = pool.add_tie("BACK", from: control, to: studio)
-  cam_4 = pool.add_source("CAM 4", studio)
-  news = pool.add_source("NEWS", studio)
-  clock = pool.add_source("CLOCK", studio)
-  bars = pool.add_source("BARS", control)
-  program = pool.add_destination("PROGRAM", control)
-  mon_1 = pool.add_destination("MON 1", control)
-  mon_2 = pool.add_destination("MON 2", control)
-  pool.set_on_air(program, true)
-  Plant { pool, tie_1, tie_2, back, cam_4, news, clock, bars, program, mon_1, mon_2 }
-}
-
-fn unknown<T>() -> Id<T> { Id.from_number<T>(999) }
+import tielines { Seizure, Tie }
+import ./helpers/plants { TwoFramePlant, unknown }
 
 test "routes are recorded on the ties that they name, in either order, and marks stay" {
-  var Plant { pool, tie_1, tie_2, back, cam_4, news, program, mon_1, .. } = Plant.new()
+  var TwoFramePlant { pool, tie_1, tie_2, back, cam_4, news, program, mon_1, .. } =
+    TwoFramePlant.new()
   live = [(news, mon_1, tie_2), (cam_4, program, tie_1)]
   for n in each([0, 1], [1, 0]) {
     (source, destination, tie) = live[n]
@@ -53,7 +18,8 @@ test "routes are recorded on the ties that they name, in either order, and marks
 }
 
 test "a recorded tie isn't free, and the override spares the one that feeds the air" {
-  var Plant { pool, tie_1, tie_2, cam_4, news, clock, program, mon_1, mon_2, .. } = Plant.new()
+  var TwoFramePlant { pool, tie_1, tie_2, cam_4, news, clock, program, mon_1, mon_2, .. } =
+    TwoFramePlant.new()
   pool.record(news, mon_1, [tie_2])
   pool.record(cam_4, program, [tie_1])
 
@@ -62,7 +28,8 @@ test "a recorded tie isn't free, and the override spares the one that feeds the 
 }
 
 test "a recorded tie is reused, and is freed when its last destination lets go" {
-  var Plant { pool, tie_1, tie_2, cam_4, news, program, mon_1, mon_2, .. } = Plant.new()
+  var TwoFramePlant { pool, tie_1, tie_2, cam_4, news, program, mon_1, mon_2, .. } =
+    TwoFramePlant.new()
   pool.record(cam_4, program, [tie_2])
   expect pool.route(cam_4, mon_1) == [:reused(tie_2)]
   expect pool.route(news, mon_2) == [:fresh(tie_1)]
@@ -74,7 +41,7 @@ test "a recorded tie is reused, and is freed when its last destination lets go" 
 }
 
 test "a record has to agree with what the ties carry, and may be repeated" {
-  var Plant { pool, tie_1, tie_2, cam_4, news, program, mon_1, .. } = Plant.new()
+  var TwoFramePlant { pool, tie_1, tie_2, cam_4, news, program, mon_1, .. } = TwoFramePlant.new()
   pool.record(cam_4, program, [tie_2])
 
   expect pool.record(news, mon_1, [tie_2]) fails :tie_has_another_source
@@ -87,7 +54,8 @@ test "a record has to agree with what the ties carry, and may be repeated" {
 }
 
 test "a source is recorded on a second tie once that's free, and a request reuses the earlier" {
-  var Plant { pool, tie_1, tie_2, cam_4, news, program, mon_1, mon_2, .. } = Plant.new()
+  var TwoFramePlant { pool, tie_1, tie_2, cam_4, news, program, mon_1, mon_2, .. } =
+    TwoFramePlant.new()
   pool.record(cam_4, program, [tie_2])
   pool.record(news, mon_1, [tie_1])
   expect pool.record(cam_4, mon_2, [tie_1]) fails :tie_has_another_source
@@ -98,7 +66,8 @@ test "a source is recorded on a second tie once that's free, and a request reuse
 }
 
 test "a record never replaces a destination's route" {
-  var Plant { pool, tie_1, tie_2, back, cam_4, news, bars, program, .. } = Plant.new()
+  var TwoFramePlant { pool, tie_1, tie_2, back, cam_4, news, bars, program, .. } =
+    TwoFramePlant.new()
   pool.record(cam_4, program, [tie_2])
 
   expect pool.record(news, program, [tie_2]) fails :destination_has_another_route
@@ -109,7 +78,8 @@ test "a record never replaces a destination's route" {
 }
 
 test "a record names no tie within a frame, and a suitable one between two" {
-  var Plant { pool, tie_1, tie_2, back, cam_4, bars, mon_1, mon_2, .. } = Plant.new()
+  var TwoFramePlant { pool, tie_1, tie_2, back, cam_4, bars, mon_1, mon_2, .. } =
+    TwoFramePlant.new()
   pool.record(bars, mon_1, [])
   expect pool.source_at(mon_1) == bars and [tie_1, tie_2, back].all(tie => pool.is_free(tie))
 
@@ -122,7 +92,8 @@ test "a record names no tie within a frame, and a suitable one between two" {
 
 // test/only_methods.sh shows that a plain function which cleared this tie would be caught.
 test "an on-air destination's tie outlasts every ordinary call that doesn't name it" {
-  var Plant { pool, tie_1, tie_2, cam_4, news, clock, program, mon_1, mon_2, .. } = Plant.new()
+  var TwoFramePlant { pool, tie_1, tie_2, cam_4, news, clock, program, mon_1, mon_2, .. } =
+    TwoFramePlant.new()
   expect pool.route(cam_4, program) == [:fresh(tie_1)]
 
   expect pool.record(news, mon_1, [tie_1]) fails :tie_has_another_source

@@ -1,10 +1,9 @@
-// Ties that are taken out of service, in the plant of hub.tests.
-import idmap { Id }
+// Ties that are taken out of service, in the hub plant.
 import tielines { Seizure, Tie }
-import ./hub { Plant }
+import ./helpers/plants { HubPlant, unknown }
 
 test "a new tie is in service, and repeating a mark changes nothing" {
-  var Plant { pool, up_1, up_2, .. } = Plant.new()
+  var HubPlant { pool, up_1, up_2, .. } = HubPlant.new()
   expect pool.is_in_service(up_1)
 
   for is_in_service in [true, false, false, true] {
@@ -14,14 +13,13 @@ test "a new tie is in service, and repeating a mark changes nothing" {
 }
 
 test "an unknown tie can't be marked, and isn't in service" {
-  var Plant { pool, .. } = Plant.new()
-  unknown = Id.from_number<Tie>(999)
-  expect pool.set_in_service(unknown, each(false, true)) fails :unknown_tie
-  expect not pool.is_in_service(unknown)
+  var HubPlant { pool, .. } = HubPlant.new()
+  expect pool.set_in_service(unknown<Tie>(), each(false, true)) fails :unknown_tie
+  expect not pool.is_in_service(unknown<Tie>())
 }
 
 test "a record takes no notice of the mark, and leaves it alone" {
-  var Plant { pool, up_1, down_1, cam_4, program, .. } = Plant.new()
+  var HubPlant { pool, up_1, down_1, cam_4, program, .. } = HubPlant.new()
   pool.set_in_service(up_1, false)
   expect pool.record(cam_4, program, [up_1, down_1]) succeeds
   expect pool.ties_feeding(program) == [up_1, down_1] and not pool.is_in_service(up_1)
@@ -32,7 +30,7 @@ test "a record takes no notice of the mark, and leaves it alone" {
 }
 
 test "a request passes over a tie that's out of service, until it's put back" {
-  var Plant { pool, up_1, up_2, down_1, cam_4, news, rec, program, .. } = Plant.new()
+  var HubPlant { pool, up_1, up_2, down_1, cam_4, news, rec, program, .. } = HubPlant.new()
   pool.set_in_service(up_1, false)
   expect pool.route(cam_4, program) == [:fresh(up_2), :fresh(down_1)]
   expect pool.route(news, rec) fails :no_free_tie
@@ -42,7 +40,7 @@ test "a request passes over a tie that's out of service, until it's put back" {
 }
 
 test "a tie keeps its routes when it's taken out, and is then free and still out of service" {
-  var Plant { pool, up_1, down_1, down_2, cam_4, bars, program, mon_1, .. } = Plant.new()
+  var HubPlant { pool, up_1, down_1, down_2, cam_4, bars, program, mon_1, .. } = HubPlant.new()
   _ = pool.route(cam_4, program)
   pool.set_in_service(down_1, false)
   expect pool.source_at(program) == cam_4 and pool.ties_feeding(program) == [up_1, down_1]
@@ -55,7 +53,7 @@ test "a tie keeps its routes when it's taken out, and is then free and still out
 }
 
 test "a destination can't switch its own tie while that's out of service" {
-  var Plant { pool, up_2, down_2, news, clock, mon_1, .. } = Plant.busy()
+  var HubPlant { pool, up_2, down_2, news, clock, mon_1, .. } = HubPlant.busy()
   pool.set_in_service(down_2, false)
   expect pool.route(clock, mon_1) fails :no_free_tie
   expect pool.source_at(mon_1) == news
@@ -65,14 +63,14 @@ test "a destination can't switch its own tie while that's out of service" {
 }
 
 test "the override passes over a tie that's out of service, even if that blacks out the air" {
-  var Plant { pool, up_1, up_2, news, clock, rec, program, mon_1, .. } = Plant.busy()
+  var HubPlant { pool, up_1, up_2, news, clock, rec, program, mon_1, .. } = HubPlant.busy()
   pool.set_in_service(up_2, false)
   expect pool.seize(clock, rec) == Seizure { route: [:fresh(up_1)], lost: [program] }
   expect pool.source_at(mon_1) == news
 }
 
 test "a tie that's out of service can't be named to sacrifice, even if none is needed" {
-  var Plant { pool, up_1, up_2, cam_4, clock, rec, .. } = Plant.busy()
+  var HubPlant { pool, up_1, up_2, cam_4, clock, rec, .. } = HubPlant.busy()
   pool.set_in_service(up_2, false)
   source = each(clock, cam_4)
   expect pool.seize(source, rec, up_2) fails :unsuitable_tie
@@ -80,13 +78,13 @@ test "a tie that's out of service can't be named to sacrifice, even if none is n
 }
 
 test "a named tie isn't enough if the rest of its way is out of service" {
-  var Plant { pool, up_1, down_1, down_2, clock, mon_2, .. } = Plant.busy()
+  var HubPlant { pool, up_1, down_1, down_2, clock, mon_2, .. } = HubPlant.busy()
   for tie in [down_1, down_2] { pool.set_in_service(tie, false) }
   expect pool.seize(clock, mon_2, up_1) fails :no_free_tie
 }
 
 test "frames are still joined by ties that are out of service" {
-  var Plant { pool, up_1, up_2, down_1, cam_4, bars, rec, program, .. } = Plant.new()
+  var HubPlant { pool, up_1, up_2, down_1, cam_4, bars, rec, program, .. } = HubPlant.new()
   for tie in [up_1, up_2] { pool.set_in_service(tie, false) }
   expect pool.route(cam_4, rec) fails :no_free_tie
   expect pool.seize(cam_4, rec) fails :no_free_tie
@@ -95,7 +93,8 @@ test "frames are still joined by ties that are out of service" {
 }
 
 test "a request goes round a direct tie that's out of service, and stays when it's put back" {
-  var Plant { pool, studio, control, up_1, down_1, cam_4, news, program, mon_1, .. } = Plant.new()
+  var HubPlant { pool, studio, control, up_1, down_1, cam_4, news, program, mon_1, .. } =
+    HubPlant.new()
   direct = pool.add_tie("DIRECT", from: studio, to: control)
   pool.set_in_service(direct, false)
   expect pool.route(cam_4, program) == [:fresh(up_1), :fresh(down_1)]
@@ -108,8 +107,8 @@ test "a request goes round a direct tie that's out of service, and stays when it
 // A source that's still on a tie that's out of service.
 
 test "the override for a source on a bad tie takes the spare ones, and spares the air" {
-  var Plant { pool, studio, control, up_2, up_1, down_1, cam_4, news, rec, program, mon_1, .. } =
-    Plant.new()
+  var HubPlant { pool, studio, control, up_2, up_1, down_1, cam_4, news, rec, program, mon_1, .. } =
+    HubPlant.new()
   _ = pool.route(cam_4, rec)
   _ = pool.add_tie("DIRECT", from: studio, to: control)
   _ = pool.route(news, program)
@@ -118,7 +117,7 @@ test "the override for a source on a bad tie takes the spare ones, and spares th
 }
 
 test "a source on a bad direct tie goes round by a hub" {
-  var Plant { pool, studio, control, up_1, down_1, cam_4, program, mon_1, .. } = Plant.new()
+  var HubPlant { pool, studio, control, up_1, down_1, cam_4, program, mon_1, .. } = HubPlant.new()
   direct = pool.add_tie("DIRECT", from: studio, to: control)
   _ = pool.route(cam_4, mon_1)
   pool.set_in_service(direct, false)
@@ -133,7 +132,7 @@ test "a source on a bad direct tie goes round by a hub" {
 }
 
 test "a source on a bad way through a hub takes a direct tie" {
-  var Plant { pool, studio, control, up_1, down_1, cam_4, program, mon_1, .. } = Plant.new()
+  var HubPlant { pool, studio, control, up_1, down_1, cam_4, program, mon_1, .. } = HubPlant.new()
   _ = pool.route(cam_4, program)
   direct = pool.add_tie("DIRECT", from: studio, to: control)
   pool.set_in_service(each(up_1, down_1), false)
@@ -144,7 +143,7 @@ test "a source on a bad way through a hub takes a direct tie" {
 }
 
 test "a source on a bad second tie gets the one beside it, and stays when that's put back" {
-  var Plant { pool, up_1, down_1, down_2, cam_4, program, mon_1, mon_2, .. } = Plant.new()
+  var HubPlant { pool, up_1, down_1, down_2, cam_4, program, mon_1, mon_2, .. } = HubPlant.new()
   _ = pool.route(cam_4, mon_1)
   pool.set_in_service(down_1, false)
   expect pool.route(cam_4, program) == [:reused(up_1), :fresh(down_2)]
@@ -155,7 +154,7 @@ test "a source on a bad second tie gets the one beside it, and stays when that's
 }
 
 test "a source on a bad first tie gets a whole new way, since its second tie can't be shared" {
-  var Plant { pool, up_1, up_2, down_1, down_2, cam_4, rec, program, mon_1, .. } = Plant.new()
+  var HubPlant { pool, up_1, up_2, down_1, down_2, cam_4, rec, program, mon_1, .. } = HubPlant.new()
   _ = pool.route(cam_4, mon_1)
   pool.set_in_service(up_1, false)
   expect pool.route(cam_4, program) == [:fresh(up_2), :fresh(down_2)]
@@ -168,7 +167,7 @@ test "a source on a bad first tie gets a whole new way, since its second tie can
 }
 
 test "only the override takes a second tie from the same source's bad first tie" {
-  var Plant { pool, up_1, up_2, down_1, cam_4, bars, program, mon_1, mon_2, .. } = Plant.new()
+  var HubPlant { pool, up_1, up_2, down_1, cam_4, bars, program, mon_1, mon_2, .. } = HubPlant.new()
   _ = pool.route(cam_4, mon_1)
   _ = pool.route(bars, program)
   pool.set_in_service(up_1, false)
@@ -180,7 +179,7 @@ test "only the override takes a second tie from the same source's bad first tie"
 }
 
 test "a source on a bad tie still takes the shorter way, where there's a choice" {
-  var Plant { pool, studio, control, up_1, cam_4, rec, program, .. } = Plant.new()
+  var HubPlant { pool, studio, control, up_1, cam_4, rec, program, .. } = HubPlant.new()
   _ = pool.route(cam_4, rec)
   pool.set_in_service(up_1, false)
   direct = pool.add_tie("DIRECT", from: studio, to: control)
@@ -188,7 +187,8 @@ test "a source on a bad tie still takes the shorter way, where there's a choice"
 }
 
 test "of a source's two ways into a frame, a request shares the one that's in service" {
-  var Plant { pool, studio, control, up_1, down_1, cam_4, program, mon_1, mon_2, .. } = Plant.new()
+  var HubPlant { pool, studio, control, up_1, down_1, cam_4, program, mon_1, mon_2, .. } =
+    HubPlant.new()
   direct = pool.add_tie("DIRECT", from: studio, to: control)
   pool.record(cam_4, program, [direct])
   pool.record(cam_4, mon_1, [up_1, down_1])
