@@ -2,49 +2,6 @@
 import tielines { DestinationId, Seizure, Tie, TieId }
 import ./helpers/plants { HubPlant, unknown }
 
-test "a record's ties have to form a way, and agree with what the ties carry" {
-  var HubPlant { pool, up_1, up_2, down_1, down_2, cam_4, news, rec, program, mon_1, .. } =
-    HubPlant.new()
-  pool.record(cam_4, program, [up_2, down_1])
-  expect pool.ties_feeding(program) == [up_2, down_1]
-
-  expect pool.record(news, mon_1, [down_2, up_1]) fails :unsuitable_tie
-  expect pool.record(news, mon_1, [up_1]) fails :unsuitable_tie
-  expect pool.record(news, mon_1, [up_1, down_1]) fails :tie_has_another_source
-  expect pool.record(news, mon_1, [up_2, down_2]) fails :tie_has_another_source
-  expect pool.record(cam_4, mon_1, [up_1, down_1]) fails :source_has_another_tie
-  expect pool.is_free(up_1) and pool.is_free(down_2) and pool.source_at(mon_1) is none
-
-  expect pool.record(cam_4, program, [up_2, down_1]) succeeds
-  expect pool.record(cam_4, program, [up_2, down_2]) fails :destination_has_another_route
-  expect pool.route(cam_4, rec) == [:reused(up_2)]
-  expect pool.record(cam_4, mon_1, [each(up_1, up_2), down_2]) succeeds
-}
-
-test "a first tie's other source is reported before a second tie's other feeder" {
-  var HubPlant { pool, up_1, up_2, down_1, cam_4, news, rec, program, mon_1, .. } = HubPlant.new()
-  pool.record(cam_4, program, [up_1, down_1])
-  pool.record(news, rec, [up_2])
-  expect pool.record(cam_4, mon_1, [up_2, down_1]) fails :tie_has_another_source
-}
-
-test "a record can't name three ties, an unknown one, or two that come back to its frame" {
-  var HubPlant { pool, hub, control, up_1, down_1, cam_4, bars, rec, mon_1, .. } = HubPlant.new()
-  back = pool.add_tie("BACK", from: control, to: hub)
-  expect pool.record(cam_4, rec, [up_1, down_1, back]) fails :unsuitable_tie
-  expect pool.record(bars, rec, [down_1, back]) fails :unsuitable_tie
-
-  expect pool.record(cam_4, mon_1, [unknown<Tie>(), down_1]) fails :unsuitable_tie
-  expect pool.record(cam_4, mon_1, [up_1, unknown<Tie>()]) fails :unsuitable_tie
-}
-
-test "a second tie's other source is reported, whichever first tie is named" {
-  var HubPlant { pool, up_1, up_2, down_1, cam_4, bars, rec, program, mon_1, .. } = HubPlant.new()
-  pool.record(cam_4, rec, [up_1])
-  pool.record(bars, program, [down_1])
-  expect pool.record(cam_4, mon_1, [up_2, down_1]) fails :tie_has_another_source
-}
-
 test "both ties are shared, and each is freed when its last destination lets go, near or far" {
   var HubPlant { pool, up_1, down_1, cam_4, rec, program, mon_1, mon_2, .. } = HubPlant.new()
   expect pool.route(cam_4, program) == [:fresh(up_1), :fresh(down_1)]

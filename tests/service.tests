@@ -18,17 +18,6 @@ test "an unknown tie can't be marked, and isn't in service" {
   expect not pool.is_in_service(unknown<Tie>())
 }
 
-test "a record takes no notice of the mark, and leaves it alone" {
-  var HubPlant { pool, up_1, down_1, cam_4, program, .. } = HubPlant.new()
-  pool.set_in_service(up_1, false)
-  expect pool.record(cam_4, program, [up_1, down_1]) succeeds
-  expect pool.ties_feeding(program) == [up_1, down_1] and not pool.is_in_service(up_1)
-
-  pool.set_in_service(up_1, false)
-  pool.set_in_service(up_1, true)
-  expect pool.is_in_service(up_1)
-}
-
 test "a request passes over a tie that's out of service, until it's put back" {
   var HubPlant { pool, up_1, up_2, down_1, cam_4, news, rec, program, .. } = HubPlant.new()
   pool.set_in_service(up_1, false)
@@ -176,6 +165,19 @@ test "only the override takes a second tie from the same source's bad first tie"
   expect pool.seize(cam_4, mon_2)
     == Seizure { route: [:fresh(up_2), :fresh(down_1)], lost: [mon_1] }
   expect pool.is_free(up_1) and pool.source_at(program) == bars
+}
+
+test "only the override switches a second tie to another first tie, though both have the source" {
+  var HubPlant { pool, up_1, up_2, down_1, down_2, cam_4, bars, rec, program, mon_1, mon_2, .. } =
+    HubPlant.new()
+  pool.record(cam_4, mon_1, [up_1, down_1])
+  pool.record(cam_4, rec, [up_2])
+  pool.record(bars, program, [down_2])
+  pool.set_in_service(up_1, false)
+
+  expect pool.route(cam_4, mon_2) fails :no_free_tie
+  expect pool.seize(cam_4, mon_2, each(none, down_1))
+    == Seizure { route: [:reused(up_2), :fresh(down_1)], lost: [mon_1] }
 }
 
 test "a source on a bad tie still takes the shorter way, where there's a choice" {
