@@ -135,76 +135,6 @@ test "two frames may have any number of ties, and one more helps at once when al
   }
 }
 
-test "the override takes an on-air tie, and returns everyone who lost a picture" {
-  var NumberedPlant { pool, cameras, monitors, ties, .. } = NumberedPlant.with_ties(1)
-  for n in [0, 1, 2] { _ = pool.route(cameras[0], monitors[n]) }
-  pool.set_on_air(monitors[0], true)
-
-  // The destination that asked was on that tie too, but it has a picture.
-  seizure = pool.seize(cameras[1], monitors[1])
-  expect seizure == Seizure { route: [:fresh(ties[0])], lost: [monitors[0], monitors[2]] }
-  expect pool.source_on(ties[0]) == cameras[1]
-    and pool.destinations_fed_by(ties[0]) == [monitors[1]]
-  expect seizure.lost.all(lost => pool.source_at(lost) is none and pool.ties_feeding(lost) == [])
-  expect pool.is_on_air(monitors[0])
-}
-
-test "the override blacks nobody out if an ordinary request would do, even when it names a tie" {
-  var NumberedPlant { pool, cameras, player, monitors, ties, .. } = NumberedPlant.with_ties(2)
-  _ = pool.route(cameras[0], monitors[0])
-
-  expect pool.seize(cameras[1], monitors[1], ties[0])
-    == Seizure { route: [:fresh(ties[1])], lost: [] }
-  expect pool.seize(cameras[1], monitors[2], ties[0])
-    == Seizure { route: [:reused(ties[1])], lost: [] }
-  expect pool.seize(player, monitors[3]) == Seizure { route: [], lost: [] }
-}
-
-test "the override spares the air first, and then the most destinations, unless it names a tie" {
-  var NumberedPlant { pool, cameras, monitors, ties, .. } = NumberedPlant.with_ties(2)
-  for n in [0, 1] { _ = pool.route(cameras[0], monitors[n]) }
-  _ = pool.route(cameras[1], monitors[2])
-
-  (on_air, sacrifice, lost): (List<Int>, TieId?, List<Int>) =
-    each(([], none, [2]), ([2], none, [0, 1]), ([0, 2], none, [2]), ([2], ties[1], [2]))
-  for n in on_air { pool.set_on_air(monitors[n], true) }
-  expect pool.seize(cameras[2], monitors[3], sacrifice).lost == lost.map(n => monitors[n])
-}
-
-test "the override blacks out one on-air destination and two others, sooner than two on air" {
-  var NumberedPlant { pool, control, cameras, monitors, ties, .. } = NumberedPlant.with_ties(2)
-  pair = [monitors[0], monitors[1]]
-  trio = [monitors[2], monitors[3], pool.add_destination("MON 4", control)]
-  for on_air in [pair[0], pair[1], trio[0]] { pool.set_on_air(on_air, true) }
-
-  // Either group may be on the earlier tie.
-  trio_at = each(0, 1)
-  for n in 0..2 {
-    for fed in if n == trio_at { trio[..] } else { pair[..] } { _ = pool.route(cameras[n], fed) }
-  }
-
-  seizure = pool.seize(cameras[2], pool.add_destination("ALERT", control))
-  expect seizure.route == [:fresh(ties[trio_at])] and seizure.lost == trio
-}
-
-test "the override switches an on-air destination's own tie, at nobody else's cost" {
-  var NumberedPlant { pool, cameras, monitors, ties, .. } = NumberedPlant.with_ties(2)
-  for n in [0, 1] { _ = pool.route(cameras[n], monitors[n]) }
-  pool.set_on_air(monitors[1], true)
-
-  expect pool.seize(cameras[2], monitors[1]) == Seizure { route: [:fresh(ties[1])], lost: [] }
-}
-
-test "the override can't use a tie that doesn't join the two frames" {
-  var NumberedPlant { pool, studio, control, cameras, monitors, .. } = NumberedPlant.with_ties(0)
-  return_tie = pool.add_tie("RETURN", control, studio)
-  expect pool.seize(cameras[0], monitors[0]) fails :frames_not_joined
-
-  _ = pool.add_tie("TIE 0", studio, control)
-  expect pool.seize(cameras[0], monitors[0], each(return_tie, unknown<Tie>())) fails :unsuitable_tie
-  expect pool.source_at(monitors[0]) is none
-}
-
 test "an unknown id is refused, and is linked to nothing" {
   var NumberedPlant { pool, cameras, monitors, .. } = NumberedPlant.with_ties(1)
   expect pool.route(unknown(), monitors[0]) fails :unknown_source

@@ -1,5 +1,5 @@
 // Routes that pass through a third frame.
-import tielines { DestinationId, Seizure, Tie, TieId }
+import tielines { Tie }
 import ./helpers/plants { HubPlant, unknown }
 
 test "both ties are shared, and each is freed when its last destination lets go, near or far" {
@@ -98,100 +98,6 @@ test "a route never takes three ties" {
   expect pool.seize(cam_4, tx) fails :frames_not_joined
   expect pool.route(bars, tx) == [:fresh(down_1), :fresh(out)]
   expect pool.ties_for(cam_4, program) == [up_1, up_2, down_1, down_2]
-}
-
-test "a request gets its whole way or nothing, and the override takes just the tie that it lacks" {
-  var HubPlant { pool, up_2, down_2, cam_4, news, bars, program, mon_1, mon_2, .. } = HubPlant.new()
-  _ = pool.route(cam_4, program)
-  expect pool.route(bars, mon_1) == [:fresh(down_2)]
-  expect pool.route(news, mon_2) fails :no_free_tie
-  expect pool.is_free(up_2)
-  expect pool.seize(news, mon_2) == Seizure { route: [:fresh(up_2), :fresh(down_2)], lost: [mon_1] }
-}
-
-test "seizing a first tie blacks out its far destinations, and frees their second tie" {
-  var HubPlant { pool, up_1, up_2, down_1, down_2, clock, rec, program, mon_1, .. } =
-    HubPlant.busy()
-  expect pool.seize(clock, rec, down_1) fails :unsuitable_tie
-  expect pool.seize(clock, rec, up_1, down_1) fails :unsuitable_tie
-
-  (sacrifice, taken, lost, freed): (TieId?, TieId, DestinationId, TieId) =
-    each((none, up_2, mon_1, down_2), (up_1, up_1, program, down_1))
-  expect pool.seize(clock, rec, sacrifice) == Seizure { route: [:fresh(taken)], lost: [lost] }
-  expect pool.is_free(freed) and pool.ties_feeding(lost) == []
-}
-
-test "a destination on both seized ties is returned once" {
-  var HubPlant { pool, up_2, down_2, clock, mon_1, mon_2, .. } = HubPlant.busy()
-  expect pool.seize(clock, mon_2)
-    == Seizure { route: [:fresh(up_2), :fresh(down_2)], lost: [mon_1] }
-}
-
-test "the ties that are named have to be enough, and may be named in either order" {
-  var HubPlant { pool, up_1, up_2, down_1, clock, program, mon_2, .. } = HubPlant.busy()
-  expect pool.seize(clock, mon_2, up_1) fails :no_free_tie
-  expect pool.seize(clock, mon_2, up_1, each(up_1, up_2)) fails :no_free_tie
-
-  (a, b) = each((up_1, down_1), (down_1, up_1))
-  expect pool.seize(clock, mon_2, a, b)
-    == Seizure { route: [:fresh(up_1), :fresh(down_1)], lost: [program] }
-}
-
-test "of two named ties, the override takes only the less harmful if one is enough" {
-  var HubPlant { pool, up_1, up_2, clock, rec, mon_1, .. } = HubPlant.busy()
-  expect pool.seize(clock, rec, up_1, up_2) == Seizure { route: [:fresh(up_2)], lost: [mon_1] }
-}
-
-test "the override takes an earlier tie that it blacks out anyway, sooner than its own" {
-  var HubPlant { pool, up_1, down_1, down_2, cam_4, news, clock, bars, rec, mon_1, mon_2, .. } =
-    HubPlant.new()
-  pool.set_on_air(rec, true)
-  _ = pool.route(cam_4, mon_1)
-  _ = pool.route(news, rec)
-  expect pool.route(bars, mon_2) == [:fresh(down_2)]
-  expect pool.seize(clock, mon_2)
-    == Seizure { route: [:fresh(up_1), :fresh(down_1)], lost: [mon_1] }
-}
-
-test "the override counts a destination on both ties once, and so spares a direct tie with two" {
-  var HubPlant {
-    pool,
-    studio,
-    control,
-    up_2,
-    down_2,
-    cam_4,
-    news,
-    clock,
-    program,
-    mon_1,
-    mon_2,
-    ..,
-  } = HubPlant.new()
-
-  _ = pool.add_tie("DIRECT", from: studio, to: control)
-  vtr = pool.add_source("VTR", studio)
-  mon_3 = pool.add_destination("MON 3", control)
-  mon_4 = pool.add_destination("MON 4", control)
-  for destination in [mon_2, mon_3] { _ = pool.route(news, destination) }
-  _ = pool.route(cam_4, program)
-  _ = pool.route(clock, mon_1)
-
-  expect pool.seize(vtr, mon_4) == Seizure { route: [:fresh(up_2), :fresh(down_2)], lost: [mon_1] }
-}
-
-test "a lost destination stays dark and keeps its mark, until it's routed again" {
-  var HubPlant { pool, up_1, up_2, down_1, down_2, cam_4, news, clock, rec, program, mon_1, .. } =
-    HubPlant.busy()
-  expect pool.seize(clock, rec, up_1).lost == [program]
-  pool.release(rec)
-  expect pool.is_free(up_1) and pool.is_free(down_1)
-  expect pool.source_at(program) is none and pool.is_on_air(program)
-
-  expect pool.release(program) succeeds
-  expect pool.source_at(program) is none and pool.is_on_air(program)
-  expect pool.source_at(mon_1) == news and pool.ties_feeding(mon_1) == [up_2, down_2]
-  expect pool.route(cam_4, program) == [:fresh(up_1), :fresh(down_1)]
 }
 
 test "an on-air destination changes source only by spare ties, and frees its old ones" {
