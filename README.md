@@ -271,7 +271,7 @@ These hold for a plant of any size, and any order of calls. A *request* is a cal
 - That a restarted pool answers every later call as the old one would, apart from the order of a tie's destinations or the lost ones. Random plants are restarted as they run, with their routes and marks shuffled (tests/model.tests).
 - That no public function edits or returns a pool, except `Pool.new` and Pool's methods on `edit self` (test/only_methods.sh).
 - That an ordinary request averages under a millisecond in the plant of 16 frames, even when every tie is busy or out of service, and when it shares a way with 30,000 others (test/speed.sh).
-- The words of each refusal (tielines.tests).
+- The words of each refusal (tests/refusals.tests).
 - That a program which says `must not panic` and `must terminate` can call every function, and be released (test/no_panic.sh). Such a program should look equipment up by `get`, and not by `at` as the examples do.
 - That a program which bans the override, or keeps it to one module, can't call it elsewhere (test/ban.sh).
 - That a `uses` list has to name the override, and that another package needs a grant for it (test/restricted.sh).

@@ -1,30 +1,7 @@
-import ./tests/helpers/plants { NumberedPlant, unknown }
+// Ordinary requests, and letting go.
+import ./helpers/plants { HubPlant, NumberedPlant }
 
-test "equipment is found by the id that it was given" {
-  var pool = Pool.new()
-  studio = pool.add_frame("Studio")
-  control = pool.add_frame("Control")
-  camera = pool.add_source("CAM 1", studio)
-  monitor = pool.add_destination("MON 1", control)
-  tie = pool.add_tie("TIE 1", studio, control)
-
-  expect pool.frames.at(control).name == "Control"
-  expect pool.sources.at(camera) == Source { name: "CAM 1", frame: studio }
-  expect pool.destinations.at(monitor) == Destination { name: "MON 1", frame: control }
-  expect pool.ties.at(tie) == Tie { name: "TIE 1", from: studio, to: control }
-}
-
-test "equipment has to be in a known frame, and a tie has to join two" {
-  var pool = Pool.new()
-  studio = pool.add_frame("Studio")
-
-  expect pool.add_source("CAM 1", unknown()) fails :unknown_frame
-  expect pool.add_destination("MON 1", unknown()) fails :unknown_frame
-  expect pool.add_tie("TIE 1", studio, unknown()) fails :unknown_frame
-  expect pool.add_tie("TIE 1", unknown(), studio) fails :unknown_frame
-  expect pool.add_tie("TIE 1", studio, studio) fails :tie_within_one_frame
-  expect pool.sources.size() == 0 and pool.destinations.size() == 0 and pool.ties.size() == 0
-}
+// With one tie at most
 
 test "a source in the destination's own frame needs no tie" {
   var NumberedPlant { pool, player, monitors, .. } = NumberedPlant.with_ties(0)
@@ -135,33 +112,113 @@ test "two frames may have any number of ties, and one more helps at once when al
   }
 }
 
-test "an unknown id is refused, and is linked to nothing" {
-  var NumberedPlant { pool, cameras, monitors, .. } = NumberedPlant.with_ties(1)
-  expect pool.route(unknown(), monitors[0]) fails :unknown_source
-  expect pool.route(cameras[0], unknown()) fails :unknown_destination
-  expect pool.seize(unknown(), monitors[0]) fails :unknown_source
-  expect pool.seize(cameras[0], unknown()) fails :unknown_destination
-  expect pool.release(unknown()) fails :unknown_destination
-  expect pool.set_on_air(unknown(), true) fails :unknown_destination
+// Through a third frame
 
-  expect pool.source_at(unknown()) is none and pool.ties_feeding(unknown()) == []
-  expect pool.source_on(unknown()) is none and pool.destinations_fed_by(unknown()).is_empty()
-  expect not pool.is_free(unknown()) and not pool.is_on_air(unknown())
+test "both ties are shared, and each is freed when its last destination lets go, near or far" {
+  var HubPlant { pool, up_1, down_1, cam_4, rec, program, mon_1, mon_2, .. } = HubPlant.new()
+  expect pool.route(cam_4, program) == [:fresh(up_1), :fresh(down_1)]
+  expect pool.route(cam_4, mon_1) == [:reused(up_1), :reused(down_1)]
+  expect pool.route(cam_4, rec) == [:reused(up_1)]
+  expect pool.destinations_fed_by(up_1) == [program, mon_1, rec]
+  expect pool.destinations_fed_by(down_1) == [program, mon_1]
+
+  pool.release(program)
+  pool.release(mon_1)
+  expect pool.is_free(down_1) and pool.source_on(up_1) == cam_4
+  expect pool.route(cam_4, mon_2) == [:reused(up_1), :fresh(down_1)]
 }
 
-// The claims are about which refusal is given, and not the words that an operator reads.
-test "each refusal is put in its own words" {
-  expect Refusal.all.map(refusal => "{refusal.name}: {refusal}") == [
-    "no_free_tie: every way between the two frames needs a tie that's in use or out of service",
-    "frames_not_joined: no way of one or two ties runs from the source's frame to the destination's",
-    "unsuitable_tie: the ties named don't fit a way between the two frames, or one to sacrifice is out of service",
-    "tie_within_one_frame: a tie has to join two different frames",
-    "unknown_frame: the pool has no such frame",
-    "unknown_source: the pool has no such source",
-    "unknown_destination: the pool has no such destination",
-    "destination_has_another_route: the destination already has another route",
-    "tie_has_another_source: a tie that was named carries another source",
-    "source_has_another_tie: another first tie already brings the source to the second tie that was named",
-    "unknown_tie: the pool has no such tie",
-  ]
+test "a first tie is protected by a far destination, which may switch both of its own off air" {
+  var HubPlant { pool, up_2, down_2, cam_4, news, clock, rec, program, mon_1, .. } = HubPlant.new()
+  for destination in [rec, program] { _ = pool.route(cam_4, destination) }
+  expect pool.route(news, mon_1) == [:fresh(up_2), :fresh(down_2)]
+  expect pool.route(clock, rec) fails :no_free_tie
+  expect pool.route(clock, mon_1) == [:fresh(up_2), :fresh(down_2)]
+
+  pool.set_on_air(mon_1, true)
+  expect pool.route(news, mon_1) fails :no_free_tie
+}
+
+test "a request switches the fewest ties, and then takes the shorter way, but moves nobody" {
+  var HubPlant {
+    pool,
+    studio,
+    control,
+    up_1,
+    up_2,
+    down_1,
+    cam_4,
+    news,
+    rec,
+    program,
+    mon_1,
+    mon_2,
+    ..,
+  } = HubPlant.new()
+
+  direct = pool.add_tie("DIRECT", from: studio, to: control)
+  expect pool.route(news, rec) == [:fresh(up_1)]
+  expect pool.route(news, mon_1) == [:fresh(direct)]
+  expect pool.route(cam_4, program) == [:fresh(up_2), :fresh(down_1)]
+
+  pool.release(mon_1)
+  expect pool.route(cam_4, mon_2) == [:reused(up_2), :reused(down_1)]
+  expect pool.is_free(direct)
+
+  expect pool.record(cam_4, mon_1, [direct]) succeeds
+  expect pool.route(cam_4, mon_2) == [:reused(up_2), :reused(down_1)]
+  expect pool.ties_feeding(mon_2) == [up_2, down_1]
+}
+
+test "off air, a destination switches its own direct tie sooner than two free ones" {
+  var HubPlant { pool, studio, control, up_1, down_1, cam_4, news, mon_1, .. } = HubPlant.new()
+  direct = pool.add_tie("DIRECT", from: studio, to: control)
+  _ = pool.route(cam_4, mon_1)
+  expect pool.route(news, mon_1) == [:fresh(direct)]
+
+  pool.set_on_air(mon_1, true)
+  expect pool.route(cam_4, mon_1) == [:fresh(up_1), :fresh(down_1)]
+}
+
+test "between two hubs, a request spares a tie in use, and then takes the earliest first tie" {
+  var HubPlant { pool, studio, hub, control, cam_4, news, clock, rec, program, mon_1, mon_2, .. } =
+    HubPlant.new()
+  _ = pool.route(cam_4, program)
+  _ = pool.route(news, mon_1)
+
+  // The later frame has the earlier first tie, and the later second one.
+  annex = pool.add_frame("Annex")
+  _ = pool.add_tie("DOWN 3", from: hub, to: control)
+  in_annex = pool.add_tie("IN", from: studio, to: annex)
+  out_of_annex = pool.add_tie("OUT", from: annex, to: control)
+  expect pool.route(clock, mon_1) == [:fresh(in_annex), :fresh(out_of_annex)]
+
+  pool.release(mon_1)
+  _ = pool.route(news, rec)
+  _ = pool.add_tie("UP 3", from: studio, to: hub)
+  expect pool.route(clock, mon_2) == [:fresh(in_annex), :fresh(out_of_annex)]
+}
+
+test "a route never takes three ties" {
+  var HubPlant { pool, control, up_1, up_2, down_1, down_2, cam_4, bars, program, .. } =
+    HubPlant.new()
+  truck = pool.add_frame("Truck")
+  tx = pool.add_destination("TX", truck)
+  out = pool.add_tie("OUT", from: control, to: truck)
+
+  expect pool.route(cam_4, tx) fails :frames_not_joined
+  expect pool.seize(cam_4, tx) fails :frames_not_joined
+  expect pool.route(bars, tx) == [:fresh(down_1), :fresh(out)]
+  expect pool.ties_for(cam_4, program) == [up_1, up_2, down_1, down_2]
+}
+
+test "an on-air destination changes source only by spare ties, and frees its old ones" {
+  var HubPlant { pool, up_1, up_2, down_1, down_2, cam_4, news, clock, bars, program, mon_1, .. } =
+    HubPlant.new()
+  _ = pool.route(cam_4, program)
+  expect pool.route(news, program) == [:fresh(up_2), :fresh(down_2)]
+  expect pool.route(clock, mon_1) == [:fresh(up_1), :fresh(down_1)]
+
+  for source in [cam_4, bars] { expect pool.route(source, program) fails :no_free_tie }
+  expect pool.source_at(program) == news
 }
