@@ -3,7 +3,7 @@
 // the pool's.
 import idmap { Id }
 import random
-import tielines { DestinationId, FrameId, Leg, Pool, Refusal, Route, SourceId, TieId }
+import tielines { DestinationId, FrameId, Pool, Refusal, Route, SourceId, TieId }
 import ./frames { Crosspoints }
 import ./helpers/plants { unknown }
 
@@ -231,7 +231,30 @@ data Real {
   ties: List<TieId> = [],
 }
 
+// What the pool answered, in its own ids.
+type Outcome = done | routed(Route, List<DestinationId>) | refused(Refusal)
+
+// Takes the step, and answers in the model's numbers.
 fn Real.apply(edit self, step: Step) -> Answer {
+  match @outcome_of(step) {
+    :done => :done
+    :refused(refusal) => :refused(refusal)
+    :routed(route, lost) => {
+      legs = route.map(leg => {
+        ModelLeg { tie: number_of(@ties, leg.tie()), is_fresh: leg is :fresh(_) }
+      })
+
+      :routed(legs, lost.map(id => number_of(@destinations, id)).sorted())
+    }
+  }
+}
+
+// Takes the step, and answers in the pool's ids.
+fn Real.outcome_of(edit self, step: Step) -> Outcome {
+  @call(step) catch refusal { Outcome.refused(refusal) }
+}
+
+fn Real.call(edit self, step: Step) -> Outcome {
   match step {
     :add_frame => @frames.push(@pool.add_frame(""))
     :add_source(frame) => @sources.push(@pool.add_source("", id_of(@frames, frame)))
@@ -239,7 +262,7 @@ fn Real.apply(edit self, step: Step) -> Answer {
     :add_tie(from, to) => @ties.push(@pool.add_tie("", id_of(@frames, from), id_of(@frames, to)))
     :route(source, destination) => {
       route = @pool.route(id_of(@sources, source), id_of(@destinations, destination))
-      return @answer(route, [])
+      return :routed(route, [])
     }
     :record(source, destination, named) => {
       through = named.map(n => id_of(@ties, n))
@@ -249,7 +272,7 @@ fn Real.apply(edit self, step: Step) -> Answer {
       (first, second) = (a.map(n => id_of(@ties, n)), b.map(n => id_of(@ties, n)))
       seizure =
         @pool.seize(id_of(@sources, source), id_of(@destinations, destination), first, second)
-      return @answer(seizure.route, seizure.lost)
+      return :routed(seizure.route, seizure.lost)
     }
     :release(destination) => @pool.release(id_of(@destinations, destination))
     :set_on_air(n, is_on_air) => @pool.set_on_air(id_of(@destinations, n), is_on_air)
@@ -257,11 +280,6 @@ fn Real.apply(edit self, step: Step) -> Answer {
   }
 
   :done
-}
-
-fn Real.answer(self, route: Route, lost: [DestinationId]) -> Answer {
-  legs = route.map(leg => ModelLeg { tie: number_of(@ties, leg.tie()), is_fresh: leg is :fresh(_) })
-  :routed(legs, lost.map(id => number_of(@destinations, id)).sorted())
 }
 
 fn number_of<T: Equal>(ids: [T], id: T) -> Size {
@@ -274,8 +292,7 @@ fn id_of<T>(ids: [Id<T>], number: Size) -> Id<T> { ids.get(number) else unknown(
 fn expect_agreement(steps: [Step]) {
   var real = Real {}, model = Model {}
   for step in steps {
-    answer = real.apply(step) catch refusal { Answer.refused(refusal) }
-    expect answer == model.apply(step)
+    expect real.apply(step) == model.apply(step)
     expect_same_state(real, model)
 
     if step is :route(source, destination) and model.refusal_of_ids(step) is none {
@@ -472,17 +489,11 @@ fn expect_right_pictures(steps: [Step]) {
     air = real.destinations
       .filter(each => real.pool.is_on_air(each))
       .flat_map(each => real.pool.ties_feeding(each))
-    answer = real.apply(step) catch refusal { Answer.refused(refusal) }
 
-    match (step, answer) {
+    match (step, real.outcome_of(step)) {
       (:release(n), :done) => frames.switch_away(real.destinations[n])
-      (:route(source, n) | :seize(source, n, _, _), :routed(legs, lost)) => {
-        for dark in lost { frames.switch_away(real.destinations[dark]) }
-
-        route = legs.map(leg => {
-          tie = real.ties[leg.tie]
-          if leg.is_fresh { Leg.fresh(tie) } else { Leg.reused(tie) }
-        })
+      (:route(source, n) | :seize(source, n, _, _), :routed(route, lost)) => {
+        for dark in lost { frames.switch_away(dark) }
 
         for leg in route {
           if leg is :fresh(tie) {
@@ -554,9 +565,7 @@ test "a pool that's restarted now and then answers as one that never was" (seed:
   for step in if each(false, true) { with_bad_cables(steps, seed) } else { steps } {
     if rng.below(50) == 0 { restarted = restarted.restarted(edit rng) }
 
-    expected = steady.apply(step) catch refusal { Answer.refused(refusal) }
-    answer = restarted.apply(step) catch refusal { Answer.refused(refusal) }
-    expect answer == expected
+    expect restarted.apply(step) == steady.apply(step)
     _ = model.apply(step)
     expect_same_state(restarted, model)
   }
