@@ -1,292 +1,9 @@
-// Compares the pool with a plain model, in which each tie stores its source and its destinations,
-// and everything is a number. The model is written from SPEC.md and NOTES.md, and calls nothing of
-// the pool's.
-import idmap { Id }
+// Runs days of calls on the pool, and holds it to the model, to the crosspoints and to a restart.
 import random
-import tielines { DestinationId, FrameId, Pool, Refusal, Route, SourceId, TieId }
 import ./frames { Crosspoints }
-import ./helpers/plants { unknown }
-
-// Each kind of equipment is numbered as it's added. A number past the last is an unknown id.
-type Step =
-  | add_frame
-  | add_source(Size)
-  | add_destination(Size)
-  | add_tie(Size, Size)
-  | route(Size, Size)
-  | record(Size, Size, List<Size>)
-  | seize(Size, Size, Size?, Size?)
-  | release(Size)
-  | set_on_air(Size, Bool)
-  | set_in_service(Size, Bool)
-
-// A route's legs, and then the destinations that lost their picture.
-type Answer = done | routed(List<ModelLeg>, List<Int>) | refused(Refusal)
-
-data ModelLeg { tie: Int, is_fresh: Bool }
-
-data ModelTie {
-  from: Int,
-  to: Int,
-  source: Int? = none,
-  feeder: Int? = none,  // The first tie that feeds it, while it's a second one.
-  fed: List<Int> = [],
-  is_out: Bool = false,
-}
-
-data Model {
-  frame_count: Int = 0,
-  source_frames: List<Int> = [],
-  destination_frames: List<Int> = [],
-  ties: List<ModelTie> = [],
-  pictures: List<Int?> = [],
-  ways: List<List<Int>> = [],
-  on_air: List<Bool> = [],
-}
-
-fn Model.apply(edit self, step: Step) -> Answer {
-  if @refusal_of_ids(step) is some(refusal) { return :refused(refusal) }
-
-  match step {
-    :add_frame => @frame_count += 1
-    :add_source(frame) => @source_frames.push(frame)
-    :add_destination(frame) => {
-      @destination_frames.push(frame)
-      @pictures.push(none)
-      @ways.push([])
-      @on_air.push(false)
-    }
-    :add_tie(from, to) if from == to => return :refused(:tie_within_one_frame)
-    :add_tie(from, to) => @ties.push(ModelTie { from, to })
-    :route(source, destination) => return @request(source, destination, false, [])
-    :record(source, destination, named) =>
-      return @record(source, destination, named.map(n => Int(n)))
-    :seize(source, destination, a, b) =>
-      return @request(source, destination, true, [a, b].filter_map(named => named.map(n => Int(n))))
-    :release(destination) => @let_go(destination)
-    :set_on_air(destination, is_on_air) => @on_air[destination] = is_on_air
-    :set_in_service(n, is_in_service) => @ties[n].is_out = not is_in_service
-  }
-
-  :done
-}
-
-fn Model.refusal_of_ids(self, step: Step) -> Refusal? {
-  match step {
-    :add_source(frame) | :add_destination(frame) if frame >= @frame_count => :unknown_frame
-    :add_tie(from, to) if max(from, to) >= @frame_count => :unknown_frame
-    :route(n, _) | :record(n, _, _) | :seize(n, _, _, _) if n >= @source_frames.size =>
-      :unknown_source
-    :route(_, n) | :record(_, n, _) | :seize(_, n, _, _) if n >= @pictures.size =>
-      :unknown_destination
-    :release(n) | :set_on_air(n, _) if n >= @pictures.size => :unknown_destination
-    :set_in_service(n, _) if n >= @ties.size => :unknown_tie
-    else => none
-  }
-}
-
-fn Model.request(
-  edit self,
-  source: Int,
-  destination: Int,
-  is_override: Bool,
-  named: [Int],
-) -> Answer {
-  answer = @decide(source, destination, is_override, named)
-  :routed(legs, lost) = answer else return answer
-  for other in lost { @let_go(other) }
-
-  @let_go(destination)
-  @connect(source, destination, legs.map(leg => leg.tie))
-  answer
-}
-
-fn Model.record(edit self, source: Int, destination: Int, named: List<Int>) -> Answer {
-  if @pictures[destination] == source and @ways[destination] == named { return :done }
-  if not @ways_for(source, destination).has(named) { return :refused(:unsuitable_tie) }
-  if @pictures[destination] is not none { return :refused(:destination_has_another_route) }
-  for n in named {
-    if @ties[n].source is some(carried) and carried != source {
-      return :refused(:tie_has_another_source)
-    }
-  }
-
-  if named is [first, second] and @ties[second].feeder is some(feeder) and feeder != first {
-    return :refused(:source_has_another_tie)
-  }
-
-  @connect(source, destination, named)
-  :done
-}
-
-// Lists every way for the request. Within one frame there's just one, which has no ties.
-fn Model.ways_for(self, source: Int, destination: Int) -> List<List<Int>> {
-  from = @source_frames[source]
-  to = @destination_frames[destination]
-  if from == to { return [[]] }
-
-  var ways = List<List<Int>>()
-  for n, first in @ties {
-    if first.from != from { continue }
-    if first.to == to { ways.push([n]) }
-    for m, second in @ties {
-      if second.from == first.to and second.to == to { ways.push([n, m]) }
-    }
-  }
-
-  ways
-}
-
-fn Model.decide(self, source: Int, destination: Int, is_override: Bool, named: [Int]) -> Answer {
-  all_ways = @ways_for(source, destination)
-  if named.any(n => not all_ways.any(way => way.has(n)) or @ties[n].is_out) {
-    return :refused(:unsuitable_tie)
-  }
-
-  if @source_frames[source] == @destination_frames[destination] { return :routed([], []) }
-  if @pictures[destination] == source { return @taking(@ways[destination], source, destination) }
-  if all_ways.is_empty() { return :refused(:frames_not_joined) }
-
-  ways = all_ways.filter(way => way.all(n => not @ties[n].is_out))
-  open = ways.filter(way => way.all(n => @may_use(n, way, source, destination)))
-  if open.min_by(way => @rank(way, source)) is some(way) {
-    return @taking(way, source, destination)
-  }
-
-  if not is_override { return :refused(:no_free_tie) }
-
-  allowed = ways.filter(way => {
-    named.is_empty() or way.all(n => named.has(n) or @may_use(n, way, source, destination))
-  })
-
-  best = allowed.min_by(way => {
-    lost = @lost_by(way, source, destination)
-    (lost.count(n => @on_air[n]), lost.size, @rank(way, source))
-  })
-
-  if best is some(way) { @taking(way, source, destination) } else { :refused(:no_free_tie) }
-}
-
-// A second tie can be shared only along with the first tie that feeds it.
-fn Model.shares(self, n: Int, way: [Int], source: Int) -> Bool {
-  @ties[n].source == source and (n == way[0] or @ties[n].feeder == way[0])
-}
-
-fn Model.taking(self, way: [Int], source: Int, destination: Int) -> Answer {
-  legs = way.map(tie => ModelLeg { tie, is_fresh: not @shares(tie, way, source) })
-  :routed(legs, @lost_by(way, source, destination))
-}
-
-fn Model.lost_by(self, way: [Int], source: Int, destination: Int) -> List<Int> {
-  fed = way.filter(n => not @shares(n, way, source)).flat_map(n => @ties[n].fed)
-  Set.of(fed).keys().filter(n => n != destination).sorted()
-}
-
-fn Model.may_use(self, n: Int, way: [Int], source: Int, destination: Int) -> Bool {
-  tie = @ties[n]
-  is_own = tie.fed == [destination] and not @on_air[destination]
-  @shares(n, way, source) or tie.source is none or is_own
-}
-
-// An ordinary request's order of ways, lowest first.
-fn Model.rank(self, way: [Int], source: Int) -> List<Int> {
-  switched = way.count(n => not @shares(n, way, source))
-  in_use = way.count(n => @ties[n].source is not none and not @shares(n, way, source))
-  [switched, way.size, in_use, way[0], way[way.size - 1]]
-}
-
-fn Model.ties_for(self, source: Int, destination: Int) -> List<Int> {
-  Set.of(@ways_for(source, destination).flat_map(way => way)).keys().sorted()
-}
-
-fn Model.connect(edit self, source: Int, destination: Int, way: [Int]) {
-  @pictures[destination] = source
-  @ways[destination] = copy way
-  for n in way {
-    @ties[n].source = source
-    @ties[n].fed.push(destination)
-  }
-
-  if way is [first, second] { @ties[second].feeder = first }
-}
-
-fn Model.let_go(edit self, destination: Int) {
-  @pictures[destination] = none
-  @ways[destination] = []
-  for edit tie in @ties {
-    tie.fed.retain(fed => fed != destination)
-    if tie.fed.is_empty() {
-      tie.source = none
-      tie.feeder = none
-    }
-  }
-}
-
-// The real pool, with the id that each of the model's numbers stands for.
-data Real {
-  pool: Pool = Pool.new(),
-  frames: List<FrameId> = [],
-  sources: List<SourceId> = [],
-  destinations: List<DestinationId> = [],
-  ties: List<TieId> = [],
-}
-
-// What the pool answered, in its own ids.
-type Outcome = done | routed(Route, List<DestinationId>) | refused(Refusal)
-
-// Takes the step, and answers in the model's numbers.
-fn Real.apply(edit self, step: Step) -> Answer {
-  match @outcome_of(step) {
-    :done => :done
-    :refused(refusal) => :refused(refusal)
-    :routed(route, lost) => {
-      legs = route.map(leg => {
-        ModelLeg { tie: number_of(@ties, leg.tie()), is_fresh: leg is :fresh(_) }
-      })
-
-      :routed(legs, lost.map(id => number_of(@destinations, id)).sorted())
-    }
-  }
-}
-
-// Takes the step, and answers in the pool's ids.
-fn Real.outcome_of(edit self, step: Step) -> Outcome {
-  @call(step) catch refusal { Outcome.refused(refusal) }
-}
-
-fn Real.call(edit self, step: Step) -> Outcome {
-  match step {
-    :add_frame => @frames.push(@pool.add_frame(""))
-    :add_source(frame) => @sources.push(@pool.add_source("", id_of(@frames, frame)))
-    :add_destination(frame) => @destinations.push(@pool.add_destination("", id_of(@frames, frame)))
-    :add_tie(from, to) => @ties.push(@pool.add_tie("", id_of(@frames, from), id_of(@frames, to)))
-    :route(source, destination) => {
-      route = @pool.route(id_of(@sources, source), id_of(@destinations, destination))
-      return :routed(route, [])
-    }
-    :record(source, destination, named) => {
-      through = named.map(n => id_of(@ties, n))
-      @pool.record(id_of(@sources, source), id_of(@destinations, destination), through)
-    }
-    :seize(source, destination, a, b) => {
-      (first, second) = (a.map(n => id_of(@ties, n)), b.map(n => id_of(@ties, n)))
-      seizure =
-        @pool.seize(id_of(@sources, source), id_of(@destinations, destination), first, second)
-      return :routed(seizure.route, seizure.lost)
-    }
-    :release(destination) => @pool.release(id_of(@destinations, destination))
-    :set_on_air(n, is_on_air) => @pool.set_on_air(id_of(@destinations, n), is_on_air)
-    :set_in_service(n, is_in_service) => @pool.set_in_service(id_of(@ties, n), is_in_service)
-  }
-
-  :done
-}
-
-fn number_of<T: Equal>(ids: [T], id: T) -> Size {
-  ids.find(id) else panic("the pool made up an id")
-}
-
-fn id_of<T>(ids: [Id<T>], number: Size) -> Id<T> { ids.get(number) else unknown() }
+import ./helpers/model { Model }
+import ./helpers/real { Real, expect_same_state, number_of }
+import ./helpers/step { Step }
 
 // Takes the steps in both, starting with no equipment, and compares the two after each.
 fn expect_agreement(steps: [Step]) {
@@ -299,25 +16,6 @@ fn expect_agreement(steps: [Step]) {
       ties = real.pool.ties_for(real.sources[source], real.destinations[destination])
       expect ties == model.ties_for(source, destination).map(n => real.ties[n])
     }
-  }
-}
-
-fn expect_same_state(real: Real, model: Model) {
-  expect real.pool.frames.ids() == real.frames and real.pool.sources.ids() == real.sources
-  expect real.pool.destinations.ids() == real.destinations and real.pool.ties.ids() == real.ties
-
-  for n, tie in real.ties {
-    expect real.pool.source_on(tie) == model.ties[n].source.map(source => real.sources[source])
-    expect real.pool.is_free(tie) == model.ties[n].fed.is_empty()
-    expect real.pool.is_in_service(tie) == not model.ties[n].is_out
-    fed = real.pool.destinations_fed_by(tie).map(id => number_of(real.destinations, id))
-    expect fed.sorted() == model.ties[n].fed.sorted()
-  }
-
-  for n, destination in real.destinations {
-    expect real.pool.ties_feeding(destination) == model.ways[n].map(at => real.ties[at])
-    expect real.pool.source_at(destination) == model.pictures[n].map(at => real.sources[at])
-    expect real.pool.is_on_air(destination) == model.on_air[n]
   }
 }
 
