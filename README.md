@@ -265,10 +265,10 @@ These hold for a plant of any size, and any order of calls. A *request* is a cal
 - They assume that memory doesn't run out, and that Stet's `idmap` keeps its own claims.
 
 ## What's only tested
-- That among equally good ways the one with the earliest added ties is taken, the order of `ties_for`, and which reason a call other than `record` gives when several are true. These are compared with a plain model, in a small plant, in random ones that grow while routes are live, and in random meshes of frames, both with every tie in service and with ties going out and coming back (tests/model.tests).
-- That switching the frames as each answer says gives every destination the picture that the pool has for it, by the very ties that it names (tests/model.tests).
+- That among equally good ways the one with the earliest added ties is taken, the order of `ties_for`, and which reason a call other than `record` gives when several are true. These are compared with a plain model, in a small plant, in random ones that grow while routes are live, and in random meshes of frames, both with every tie in service and with ties going out and coming back (tests/agreement.tests).
+- That switching the frames as each answer says gives every destination the picture that the pool has for it, by the very ties that it names (tests/switching.tests).
 - The steps for a bad cable and for a restart, as they're printed above, in random plants and on frames that are patched at random (tests/readme.tests).
-- That a restarted pool answers every later call as the old one would, apart from the order of a tie's destinations or the lost ones. Random plants are restarted as they run, with their routes and marks shuffled (tests/model.tests).
+- That a restarted pool answers every later call as the old one would, apart from the order of a tie's destinations or the lost ones. Random plants are restarted as they run, with their routes and marks shuffled (tests/restart.tests).
 - That no public function edits or returns a pool, except `Pool.new` and Pool's methods on `edit self` (test/only_methods.sh).
 - That an ordinary request averages under a millisecond in the plant of 16 frames, even when every tie is busy or out of service, and when it shares a way with 30,000 others (test/speed.sh).
 - The words of each refusal (tests/refusals.tests).

@@ -3,7 +3,7 @@ import random
 import system { FakeStdout }
 import tielines { DestinationId, Pool, Refusal, Seizure, Tie, TieId }
 import ../demo/steps { LiveRoute, move_off, take_up }
-import ./frames { Crosspoints, Input }
+import ./helpers/crosspoints { Crosspoints, Input }
 import ./helpers/plants { HubPlant, unknown }
 
 with Console = FakeStdout.new()
