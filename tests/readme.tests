@@ -182,14 +182,20 @@ fn live_routes(pool: Pool, frames: Crosspoints) -> List<LiveRoute> {
   })
 }
 
-fn expect_safe_restart(seed: u64) {
-  var rng = random.new(seed), pool = mesh(edit rng), frames = patched_at_random(edit rng, pool)
-  var found = live_routes(pool, frames)
-  rng.shuffle(edit found)
+// Runs README.md's steps for a restart, and the one that it leaves to the caller, which is to
+// switch away each destination whose tie has no source.
+fn restart(edit pool: Pool, edit frames: Crosspoints, found: [LiveRoute]) {
   take_up(edit pool, found)
   for destination in pool.destinations.ids() {
     if frames.trace(destination) is none { frames.switch_away(destination) }
   }
+}
+
+// Restarts on these frames, and then makes requests at random.
+fn expect_safe_restart(edit rng: random.Rng, edit pool: Pool, edit frames: Crosspoints) {
+  var found = live_routes(pool, frames)
+  rng.shuffle(edit found)
+  restart(edit pool, edit frames, found)
 
   // Every route that's on a way was accepted.
   for LiveRoute { source, destination, ties } in found {
@@ -223,11 +229,41 @@ fn expect_safe_restart(seed: u64) {
 }
 
 test "however the frames were patched, no later request changes a picture unasked" (seed: u64) {
-  expect_safe_restart(seed)
+  var rng = random.new(seed), pool = mesh(edit rng), frames = patched_at_random(edit rng, pool)
+  expect_safe_restart(edit rng, edit pool, edit frames)
+}
+
+// UP 1 and a tie back to Studio feed each other, so neither has a source. REC is connected to UP 1,
+// and CAM 4 is on PROGRAM by the other ties.
+fn patched_in_a_loop() -> (HubPlant, Crosspoints) {
+  var plant = HubPlant.new(), frames = Crosspoints {}
+  back = plant.pool.add_tie("BACK", from: plant.hub, to: plant.studio)
+  frames.into_ties[plant.up_1] = :tie(back)
+  frames.into_ties[back] = :tie(plant.up_1)
+  frames.into_destinations[plant.rec] = :tie(plant.up_1)
+  frames.patch(plant.cam_4, plant.program, [plant.up_2, plant.down_2])
+  (plant, frames)
 }
 
 test "a destination that was left on a loop of ties shows nothing that they carry later" {
-  expect_safe_restart(513)
+  var (HubPlant { pool, up_1, down_1, news, rec, mon_1, .. }, frames) = patched_in_a_loop()
+  var never_switched_away = copy frames
+  found = live_routes(pool, frames)
+  restart(edit pool, edit frames, found)
+
+  route = pool.route(news, mon_1)
+  expect route == [:fresh(up_1), :fresh(down_1)]
+  frames.switch(news, mon_1, route)
+  expect frames.trace(rec) is none
+
+  never_switched_away.switch(news, mon_1, route)
+  expect never_switched_away.trace(rec) == (news, [up_1])
+}
+
+test "after a restart on a loop of ties, no later request changes a picture unasked" (seed: u64) {
+  var (HubPlant { pool, .. }, frames) = patched_in_a_loop()
+  var rng = random.new(seed)
+  expect_safe_restart(edit rng, edit pool, edit frames)
 }
 
 test "off any bad cable, only those with no spare way are left dark, and each is reported" (
@@ -258,7 +294,7 @@ test "off any bad cable, only those with no spare way are left dark, and each is
     // Otherwise it could show whatever its old ties carry next.
     expect Console.out.utf8_lossy().contains("Switch {name} away\n")
 
-    if has_spare_way(before, bad, destination) {
+    if could_get_source_again(before, bad, destination) {
       expect pool.source_at(destination) == before.source_at(destination)
       expect pool.ties_feeding(destination).all(tie => pool.is_in_service(tie))
     } else {
@@ -271,7 +307,7 @@ test "off any bad cable, only those with no spare way are left dark, and each is
 }
 
 // True if the destination could get its source again, were it the first to ask.
-fn has_spare_way(before: Pool, bad: TieId, destination: DestinationId) -> Bool {
+fn could_get_source_again(before: Pool, bad: TieId, destination: DestinationId) -> Bool {
   source = before.source_at(destination) else return false
   var pool = copy before
   pool.set_in_service(bad, false)
