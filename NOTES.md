@@ -23,9 +23,13 @@ None.
 
 ## Other rules
 - One pool describes a whole plant, and ids needn't tell pools apart.
+- An unknown id is refused by `ties_for`, and by every call that changes the pool. The other queries find it linked to nothing.
 - Names are only labels, and may be empty or repeated.
 - If a request has several faults, an unknown source is reported first, then an unknown destination, then an unsuitable `sacrifice`, and then frames that aren't joined.
-- Asking again for the source that a destination already shows moves nothing, even if there's now a better way, and one release still lets go.
+- Asking again for the source that a destination already shows moves nothing, even if there's now a better way or one of its ties is out of service, and one release still lets go.
+- A tie that's out of service keeps its routes until they're released, replaced or lost. It's then free, and still out of service.
+- Repeating a mark changes nothing. Marking an unknown tie is refused as an unknown tie, and such a tie isn't in service.
+- The override passes over a tie that's out of service even if the ways that are left black out the air.
 - Releasing a destination that has no picture succeeds, and does nothing.
 - A destination keeps its on-air mark when it's released or loses its picture, and may be marked while it has none.
 - A destination that lost its picture stays dark until it's routed again, even after a tie comes free.
@@ -33,5 +37,5 @@ None.
 - If the override takes a second tie that carries its source from another first tie, that tie is fresh, it counts as switched while in use, and those that it fed are lost.
 - Naming a `sacrifice` twice is naming it once. The override needn't take every tie that's named, and what else it may use is judged before anything is switched.
 - A `sacrifice` that's unknown, out of service or on no way for the request is refused as unsuitable, even if no tie had to be seized.
-- A record's ties are unsuitable if one is unknown, or if they leave a frame and come back to it.
+- A record's ties are unsuitable if one is unknown, or if they leave a frame and come back to it. Only a route within one frame has none.
 - `ties_for` lists no ties within one frame, or between frames that aren't joined, and refuses neither question.
