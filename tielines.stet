@@ -9,6 +9,8 @@ must not panic
 must terminate
 must be proved
 
+// This file has the types and the public calls. Its parts have the code behind them, the terms that
+// the claims use, and the lemmas.
 part cost, links, search, terms, ways
 part proofs/contenders, proofs/override, proofs/record, proofs/route, proofs/ways
 
